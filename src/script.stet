@@ -1,0 +1,128 @@
+// Reads a script of transactions:
+//
+//     # The rooftop needs morning light.
+//     transaction ana-rooftop priority 2
+//       read location/rooftop@1
+//       write scene/12 06:00 on the rooftop
+//       delete scene/13
+//     end
+import ./transactions { Transaction, Version, Write }
+
+pub table Problem | message: Str {
+  not_utf8        | "the line isn't UTF-8"
+  unprintable     | "the line has a control character"
+  no_transaction  | "expected `transaction NAME` or `transaction NAME priority NUMBER`"
+  bad_priority    | "a priority has to be a whole number that fits in 64 bits"
+  unknown_step    | "expected `read`, `write`, `delete` or `end`"
+  bad_read        | "expected `read KEY@VERSION`"
+  bad_write       | "expected `write KEY VALUE`"
+  bad_delete      | "expected `delete KEY`"
+  bad_key         | "a key can't be empty or contain @"
+  read_twice      | "this transaction has already read that record"
+  written_twice   | "this transaction has already written or deleted that record"
+  name_used_twice | "an earlier transaction in this script has that name"
+  no_end          | "this transaction has no `end`"
+}
+
+pub data Mistake { line_number: Int, problem: Problem }
+
+// Takes a script one line at a time. `open` is the transaction whose `end` hasn't come yet.
+pub type Parser {
+  finished: List<Transaction> = [],
+  names: Set<Text> = Set(),
+  open: Transaction? = none,
+  opened_on_line: Int = 0,
+  line_number: Int = 0,
+}
+
+pub fn Parser.new() -> Parser { Parser {} }
+
+pub fn Parser.add_line(edit self, line: [u8]) {
+  @line_number += 1
+  @read_line(line) catch problem { fail Mistake { line_number: @line_number, problem } }
+}
+
+// A script that stops inside a transaction is refused, since it may have been cut short.
+pub fn Parser.finish(take self) -> List<Transaction> {
+  if @open is not none {
+    fail Mistake { line_number: @opened_on_line, problem: :no_end }
+  }
+
+  @finished
+}
+
+// A key is one word. It has no @, so that KEY@VERSION can't be mistaken for a key.
+pub fn is_key(text: Str) -> Bool {
+  not text.is_empty() and text.chars.all(c => c is not ' ' | '@' and not c.is_unsafe_to_print())
+}
+
+fn Parser.read_line(edit self, bytes: [u8]) {
+  line = (bytes.utf8() else fail Problem.not_utf8).trim()
+  if line.is_empty() or line.starts_with("#") { return }
+  if line.chars.any(c => c != '\t' and c.is_unsafe_to_print()) { fail Problem.unprintable }
+
+  if line == "end" and @open.take() is some(transaction) {
+    @finished.push(transaction)
+  } else if edit @open is some(transaction) {
+    add_step(edit transaction, line)
+  } else {
+    transaction = parse_heading(line)
+    if not @names.add(transaction.name) { fail Problem.name_used_twice }
+    @open = transaction
+    @opened_on_line = @line_number
+  }
+}
+
+fn parse_heading(line: Str) -> Transaction {
+  match line.words().list() {
+    ["transaction", name] => Transaction { name }
+    ["transaction", name, "priority", number] => Transaction {
+      name,
+      priority: number.to_int() else fail Problem.bad_priority,
+    }
+    else => fail Problem.no_transaction
+  }
+}
+
+fn add_step(edit transaction: Transaction, line: Str) {
+  (verb, operands) = cut_word(line)
+  (target, rest) = cut_word(operands)
+  match verb {
+    "read" => {
+      if not rest.is_empty() { fail Problem.bad_read }
+      add_read(edit transaction, target)
+    }
+    "write" => {
+      if rest.is_empty() { fail Problem.bad_write }
+      add_write(edit transaction, target, :set(rest))
+    }
+    "delete" => {
+      if target.is_empty() or not rest.is_empty() { fail Problem.bad_delete }
+      add_write(edit transaction, target, :delete)
+    }
+    else => fail Problem.unknown_step
+  }
+}
+
+fn add_read(edit transaction: Transaction, target: Str) {
+  (key, some(digits)) = target.cut_last('@') else fail Problem.bad_read
+  number = digits.parse_digits(10) else fail Problem.bad_read
+  version = Version.of(number) else fail Problem.bad_read
+  if not is_key(key) { fail Problem.bad_key }
+  if transaction.reads.has(key) { fail Problem.read_twice }
+  transaction.reads[key] = version
+}
+
+fn add_write(edit transaction: Transaction, key: Str, take write: Write) {
+  if not is_key(key) { fail Problem.bad_key }
+  if transaction.writes.has(key) { fail Problem.written_twice }
+  transaction.writes[key] = write
+}
+
+const blanks = ascii_set(" \t")
+
+// Returns the first word, and what follows the blanks after it.
+fn cut_word(text: Str) -> (Str, Str) {
+  end = text.find_in(blanks) else text.size
+  (text[..end], text[end..].trim_start())
+}

@@ -1,0 +1,75 @@
+import ./transactions { Transaction }
+
+fn parse(script: [u8]) -> List<Transaction> {
+  var parser = Parser.new()
+  for line in script.split('\n') { parser.add_line(line) }
+  parser.finish()
+}
+
+const sample = """
+  # The rooftop needs morning light.
+  transaction ana-rooftop priority -2
+    read location/rooftop@1
+    read\tscene/12@0
+
+    write  scene/12  06:00  café #2 @ the rooftop
+    delete scene/13
+  end
+  transaction idle
+  end
+  """
+
+test "reads every kind of line" {
+  rooftop = Transaction {
+    name: "ana-rooftop",
+    priority: -2,
+    reads: Map.of_pairs([("location/rooftop", 1), ("scene/12", 0)]),
+    writes: Map.of_pairs([
+      ("scene/12", :set("06:00  café #2 @ the rooftop")),
+      ("scene/13", :delete),
+    ]),
+  }
+
+  expect parse(sample) == [rooftop, Transaction { name: "idle" }]
+  expect parse("").is_empty()
+}
+
+fn expect_mistake(script: [u8], line_number: Int, problem: Problem) {
+  expect parse(script) fails Mistake(mistake) and mistake == Mistake { line_number, problem }
+}
+
+test "names the line of a mistake between transactions" {
+  expect_mistake([0xff], 1, :not_utf8)
+  expect_mistake("transaction a\u{1b}[2J", 1, :unprintable)
+  expect_mistake(each("end", "read a@1", "transaction", "transaction a b"), 1, :no_transaction)
+  expect_mistake("transaction a priority {each("high", "9223372036854775808")}", 1, :bad_priority)
+  expect_mistake("transaction a\nend\ntransaction a\nend", 3, :name_used_twice)
+  expect_mistake("\ntransaction a\nwrite k v", 2, :no_end)
+}
+
+test "names the line of a mistake in a transaction" {
+  (step, problem) = each(
+    ("transaction b", Problem.unknown_step),
+    ("end now", Problem.unknown_step),
+    ("read k", Problem.bad_read),
+    ("read k@-1", Problem.bad_read),
+    ("read k@1 j@1", Problem.bad_read),
+    ("read k@9223372036854775807", Problem.bad_read),
+    ("read @1", Problem.bad_key),
+    ("read seen@2", Problem.read_twice),
+    ("write k", Problem.bad_write),
+    ("write k@1 v", Problem.bad_key),
+    ("delete", Problem.bad_delete),
+    ("delete k j", Problem.bad_delete),
+    ("delete changed", Problem.written_twice),
+  )
+
+  expect_mistake("transaction a\nread seen@1\nwrite changed v\n{step}\nend", 4, problem)
+}
+
+test "a damaged script is read or refused, and never panics" (position: u16, new_byte: u8?) {
+  var script = copy sample.bytes
+  index = Int(position) % script.size
+  if new_byte is some(byte) { script[index] = byte } else { script.truncate(index) }
+  _ = parse(script) catch Mistake(_) { return }
+}
