@@ -8,10 +8,45 @@ pub type Records = Map<Text, Record>
 
 pub type Write = set(Text) | delete
 
-// `reads` has the version of each record that its author saw.
+// `reads` has the version of each record that its author saw. The database fills in
+// `past_rejections` when the transaction joins a batch.
 pub data Transaction {
   name: Text,
   priority: Int = 0,
   reads: Map<Text, Version> = Map(),
   writes: Map<Text, Write> = Map(),
+  past_rejections: Size = 0,
+}
+
+pub fn version_of(records: Records, key: Str) -> Version { records.get(key)?.version else 0 }
+
+// Who wins a cycle. Each rejection is worth a point of priority, so nobody has to lose forever.
+pub fn Transaction.standing(self) -> i128 { i128(@priority) + @past_rejections }
+
+// Returns a record that has changed since this transaction read it.
+pub fn Transaction.stale_read(self, records: Records) -> Str? {
+  for key, version in @reads {
+    if version_of(records, key) != version { return key }
+  }
+
+  none
+}
+
+// Returns a record that this transaction read and `writer` overwrites. It goes through the smaller
+// side, since one large transaction can be in a great many cycles.
+pub fn Transaction.read_overwritten_by(self, writer: Transaction) -> Str? {
+  claim (result is not none) == any key, _ in @reads { writer.writes.has(key) }
+  claim if result is some(key) { @reads.has(key) and writer.writes.has(key) }
+
+  if @reads.size <= writer.writes.size {
+    for key, _ in @reads {
+      if writer.writes.has(key) { return key }
+    }
+  } else {
+    for key, _ in writer.writes {
+      if @reads.has(key) { return key }
+    }
+  }
+
+  none
 }
