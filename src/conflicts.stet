@@ -1,0 +1,35 @@
+// The graph of who must precede whom.
+//
+// A record with a thousand readers and a thousand writers would need a million edges between them,
+// so each record that's written is a node too. A reader leads to the record, and the record leads
+// to its writers. One who reads and writes a record then leads back to itself, which is no
+// conflict.
+import graph { Graph }
+import ./transactions { Transaction }
+
+// The first nodes are the batch's transactions, and the rest are records.
+pub data Conflicts { transaction_count: Size, forward: Graph, backward: Graph }
+
+// Only the `members` of the batch get edges.
+pub fn Conflicts.of(batch: [Transaction], members: [Size]) -> Conflicts {
+  var record_nodes = Map<Text, Int>(), edges = List<(Int, Int)>()
+  for writer in members {
+    for key, _ in batch[writer].writes {
+      unused_node = batch.size + record_nodes.size
+      edges.push((record_nodes.get_or_insert(key, unused_node), writer))
+    }
+  }
+
+  for reader in members {
+    for key, _ in batch[reader].reads {
+      if record_nodes.get(key) is some(record) { edges.push((reader, record)) }
+    }
+  }
+
+  forward = graph_of(batch.size + record_nodes.size, edges)
+  Conflicts { transaction_count: batch.size, backward: forward.reversed(), forward }
+}
+
+pub fn graph_of(node_count: Size, edges: [(Int, Int)]) -> Graph {
+  Graph.from_edges(node_count, edges) else panic("a batch has under a billion reads and writes")
+}
