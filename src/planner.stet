@@ -1,0 +1,37 @@
+// Decides which of a batch's transactions are accepted, and in what order.
+import ./conflicts { Conflicts }
+import ./cycles { Admissions }
+import ./ordering
+import ./rules { Plan, Verdict }
+import ./transactions { Records, Transaction }
+
+pub fn choose(records: Records, batch: [Transaction]) -> Plan {
+  claim rules.is_sound(records, batch, result)
+
+  plan = propose(records, batch)
+  if not rules.check(records, batch, plan) { panic("the plan breaks a rule, so nothing was saved") }
+  plan
+}
+
+// Transactions are admitted from the highest standing down, and none is ever put out again. So
+// each cycle that rejects one still stands at the end.
+fn propose(records: Records, batch: [Transaction]) -> Plan {
+  var verdicts = List<Verdict?>.filled(batch.size, none), candidates = List<Size>()
+  for index, transaction in batch {
+    match transaction.stale_read(records) {
+      some(key) => verdicts[index] = :stale(key)
+      none => candidates.push(index)
+    }
+  }
+
+  conflicts = Conflicts.of(batch, candidates)
+  candidates.sort_by(index => -batch[index].standing())  // A tie stays in order of arrival.
+  var admissions = Admissions.new(conflicts)
+  for index in candidates {
+    if admissions.admit_or_find_cycle(index) is some(ring) { verdicts[index] = :cycle(ring) }
+  }
+
+  order = ordering.readers_first(conflicts, verdicts.map(verdict => verdict is none))
+  for place, index in order { verdicts[index] = :accepted(place) }
+  Plan { order, verdicts: verdicts.map(verdict => verdict else panic("a cycle was admitted")) }
+}

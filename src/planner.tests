@@ -1,0 +1,95 @@
+import random
+import ./rules { Plan }
+import ./samples { change, sample_records }
+import ./transactions { Transaction }
+
+fn plan_for(batch: [Transaction]) -> Plan { choose(sample_records(), batch) }
+
+test "readers go ahead of writers, and the rest keep their order of arrival" {
+  batch = [
+    change("writer", "", "a"),
+    change("bystander", "c", "c"),
+    change("editor", "a", "a"),
+    change("reader", "a", "b"),
+    change("last", "", "d"),
+  ]
+
+  expect plan_for(batch).order == [1, 3, 2, 0, 4]
+  expect plan_for([]) == Plan { order: [], verdicts: [] }
+}
+
+test "a stale transaction wins no cycle, whatever its priority" {
+  batch = [change("late", "moved a", "b", 9), change("ben", "b", "a")]
+  expect plan_for(batch).verdicts == [:stale("moved"), :accepted(0)]
+}
+
+test "a record that was read as missing is stale once it exists, and the other way around" {
+  batch = [
+    Transaction { name: "still missing", reads: Map.of_pairs([("new", 0)]) },
+    Transaction { name: "exists now", reads: Map.of_pairs([("a", 0)]) },
+    change("deleted since", "new", ""),
+  ]
+
+  expect plan_for(batch).verdicts == [:accepted(0), :stale("a"), :stale("new")]
+}
+
+fn rival(priority: Int, past_rejections: Size) -> Transaction {
+  Transaction { ..change("rival", "a", "a", priority), past_rejections }
+}
+
+test "a cycle goes to priority plus past rejections, and then to the first to arrive" {
+  expect plan_for([rival(0, 0), rival(1, 0)]).order == [1]
+  expect plan_for([rival(2, 0), rival(0, 2)]).order == [0]
+  expect plan_for([rival(2, 0), rival(0, 3)]).order == [1]
+  expect plan_for([rival(Int.min_value(), 0), rival(0, 0)]).order == [1]
+  expect plan_for([rival(Int.max_value(), 0), rival(Int.max_value(), 1)]).order == [1]
+}
+
+// The model knows nothing of graphs. It keeps running the first member whose writes would spoil no
+// other waiting member's reads, and returns none if it gets stuck.
+fn model_order(batch: [Transaction], members: [Size]) -> List<Size>? {
+  var waiting = members.sorted(), order = List<Size>()
+  while not waiting.is_empty() {
+    at = try waiting.find_where(writer => waiting.all(reader => {
+      reader == writer or batch[reader].reads.all((key, _) => not batch[writer].writes.has(key))
+    }))
+
+    order.push(waiting.remove(at))
+  }
+
+  order
+}
+
+fn model_plan(batch: [Transaction]) -> List<Size> {
+  var untried = List<Size>.filled_by(batch.size, index => index), order = List<Size>()
+  while untried.find_max_by(i => (batch[i].priority + batch[i].past_rejections, -i)) is some(best) {
+    candidate = untried.remove(best)
+    if batch[candidate].reads.has("moved") { continue }
+    if model_order(batch, order + [candidate]) is some(longer) { order = longer }
+  }
+
+  order
+}
+
+test "matches the model on every batch of three transactions over two records" {
+  key_sets = ["", "a", "b", "a b"]
+  shapes = key_sets.flat_map(reads => key_sets.map(writes => change("", reads, writes)))
+  batch = [shapes[each(0..16)], shapes[each(0..16)], shapes[each(0..16)]]
+  expect plan_for(batch).order == model_plan(batch)
+}
+
+// Few keys make short cycles, and many keys make long ones.
+test "matches the model on random batches" (seed: u32) {
+  var rng = random.new(seed), records = sample_records(), batch = List<Transaction>()
+  key_count = 1 + rng.below(30)
+  for key in 0..key_count { records["k{key}"] = copy records["a"] }
+  for _ in 0..rng.below(30) {
+    var transaction = change("", if rng.below(10) == 0 { "moved" } else { "" }, "", rng.below(3))
+    transaction.past_rejections = rng.below(3)
+    for _ in 0..rng.below(4) { transaction.reads["k{rng.below(key_count)}"] = 1 }
+    for _ in 0..rng.below(4) { transaction.writes["k{rng.below(key_count)}"] = :delete }
+    batch.push(transaction)
+  }
+
+  expect choose(records, batch).order == model_plan(batch)
+}
