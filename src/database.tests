@@ -1,0 +1,46 @@
+import ./samples { change }
+import ./transactions { Record, Transaction }
+
+fn Database.submit(edit self, transactions: List<Transaction>) {
+  @apply(:submitted(@newcomers(transactions)))
+}
+
+test "a commit makes the accepted writes in order, and no others" {
+  var database = Database.new()
+  database.submit([change("ana", "", "a b"), change("ben", "", "a"), change("cy", "", "c")])
+  expect database.records.is_empty()
+
+  database.apply(:committed([1, 0]))
+  by_ana = Record { value: "ana", version: 1 }
+  expect database.records == Map.of_pairs([("a", by_ana), ("b", by_ana)])
+  expect database.batch.is_empty()
+
+  database.submit([
+    Transaction { name: "cut", writes: Map.of_pairs([("a", :delete), ("never made", :delete)]) },
+    change("ben", "", "b"),
+  ])
+
+  database.apply(:committed([0, 1]))
+  expect database.records == Map.of_pairs([("b", Record { value: "ben", version: 2 })])
+}
+
+test "rejections add up under a name until it's accepted" {
+  var database = Database.new(), seen = List<Size>()
+  for is_accepted in [false, false, true, false] {
+    database.submit([change("ana", "", "a")])
+    seen.push(database.batch[0].past_rejections)
+    database.apply(:committed(if is_accepted { [0] } else { [] }))
+  }
+
+  expect seen == [0, 1, 2, 0]
+}
+
+test "a name in the open batch can be sent again, but not changed" {
+  var database = Database.new()
+  database.submit([change("ana", "", "a")])
+  database.apply(:committed([]))
+  database.submit([change("ana", "", "a b")])
+  database.submit([change("ben", "", "b"), change("ana", "", "b a")])
+  expect database.batch.map(transaction => transaction.name) == ["ana", "ben"]
+  expect database.submit([change("ana", "", "c")]) fails NameTaken { name: "ana" }
+}
