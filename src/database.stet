@@ -1,4 +1,5 @@
 // The engine's state, and the two changes that can be made to it.
+import bytes { Bytes }
 import ./transactions { Record, Records, Transaction, Version }
 
 // `batch` is the open batch, in order of arrival. `past_rejections` counts, for each name, the
@@ -13,6 +14,9 @@ pub type Database {
   claim every _, record in @records { 1 <= record.version <= @batches_committed }
 
 pub type Change = submitted(transactions: List<Transaction>) | committed(order: List<Size>)
+
+pub Database is Bytes { is_saved = true }
+pub Change is Bytes { is_saved = true }
 
 pub data NameTaken { name: Text }
 

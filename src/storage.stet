@@ -1,0 +1,126 @@
+// Keeps a Database in a folder.
+//
+//     log.0 or log.1   a snapshot, and then each change that has been made since
+//     head             which log is in use, how much of it counts, and the checksum of that much
+//
+// A change takes effect at the moment that `head` is replaced, which is after the log is synced.
+// So whatever a crash leaves is past the end that counts, and a fault before that end is damage.
+import bytes { Bytes }
+import crc
+import io
+import ./database { Change, Database }
+
+pub type Fault = no_database | damaged(file: Text)
+
+// A new database has a `size` of 0, and no log yet.
+data Head { log: LogNumber = 0, size: Size = 0, checksum: u32 = 0 }
+type LogNumber = Int where 0 <= it <= 1
+
+Head is Bytes { is_saved = true }
+
+// A database that's open for one change. Every other command waits until it's dropped.
+pub type Store { folder: Path, lock: io.Lock, head: Head, pub readonly database: Database }
+
+// Leaves a database that's already there as it is.
+pub fn create(folder: Path) {
+  io.make_folders(folder)
+  _lock = io.lock("{folder}/")
+  _ = read_head(folder) catch Fault.no_database {
+    save_sealed("{folder}/head", bytes.encode(Head {}))
+    return
+  }
+}
+
+pub fn read(folder: Path) -> Database {
+  _lock = lock(folder, shared: true)
+  replay(folder, read_head(folder))
+}
+
+pub fn Store.open(folder: Path) -> Store {
+  held = lock(folder, shared: false)
+  head = read_head(folder)
+  Store { folder, lock: held, head, database: replay(folder, head) }
+}
+
+// Makes the change durable. If this fails, either all of the change was saved or none of it.
+pub fn Store.save(take self, take change: Change) {
+  Store { folder, lock: _lock, head, database: before } = take self
+  entry = bytes.encode(change)
+  var after = before
+  after.apply(change)
+
+  // A log that would be over twice the size of what it describes is started again.
+  snapshot = bytes.encode(after)
+  if head.size > 0 and head.size + entry.size <= 2 * snapshot.size {
+    append(folder, head, entry)
+  } else {
+    start_other_log(folder, head, snapshot)
+  }
+}
+
+fn append(folder: Path, head: Head, entry: [u8]) {
+  log = io.open_to_write(log_path(folder, head.log), create: false)
+  log.resize(head.size)
+  log.write_at(head.size, entry)
+  log.sync()
+  longer = Head { ..head, size: head.size + entry.size, checksum: crc.crc32c(head.checksum, entry) }
+  save_sealed("{folder}/head", bytes.encode(longer))
+}
+
+fn start_other_log(folder: Path, head: Head, snapshot: [u8]) {
+  fresh = Head { log: 1 - head.log, size: snapshot.size, checksum: crc.crc32c(0, snapshot) }
+  io.save(log_path(folder, fresh.log), snapshot)
+  save_sealed("{folder}/head", bytes.encode(fresh))
+
+  // The change is saved by now, so this mustn't fail it. The next new log replaces a leftover.
+  io.remove(log_path(folder, head.log)) catch e { Log.line("couldn't remove the old log: {e}") }
+}
+
+fn lock(folder: Path, shared: Bool) -> io.Lock {
+  io.lock("{folder}/", shared: shared) catch io.Error { reason: :missing, .. } {
+    fail Fault.no_database
+  }
+}
+
+fn read_head(folder: Path) -> Head {
+  // The last command may have been killed before its new head was durable. Nobody may see that
+  // head, or build on it, while a power cut could still take it back.
+  io.sync(folder)
+
+  sealed = io.read("{folder}/head") catch io.Error { reason: :missing, .. } {
+    has_log = io.exists(log_path(folder, 0)) or io.exists(log_path(folder, 1))
+    fail if has_log { Fault.damaged("head") } else { Fault.no_database }
+  }
+
+  contents = unseal(sealed) else fail Fault.damaged("head")
+  bytes.try_decode<Head>(contents) else fail Fault.damaged("head")
+}
+
+fn replay(folder: Path, head: Head) -> Database {
+  if head.size == 0 { return Database.new() }
+
+  damage = Fault.damaged("log.{head.log}")
+  file = io.open(log_path(folder, head.log)) catch io.Error { reason: :missing, .. } { fail damage }
+  log = file.read_exact(0, head.size) else fail damage
+  if crc.crc32c(0, log) != head.checksum { fail damage }
+
+  var at = 0
+  var state = bytes.try_decode_at<Database>(log, edit at) else fail damage
+  while at < log.size {
+    state.apply(bytes.try_decode_at<Change>(log, edit at) else fail damage)
+  }
+
+  state
+}
+
+fn log_path(folder: Path, log: LogNumber) -> Path { "{folder}/log.{log}" }
+
+// A sealed file begins with the checksum of the rest, and is replaced whole.
+fn save_sealed(path: Path, contents: [u8]) {
+  io.save(path, concat([crc.crc32c(0, contents).le_bytes(), contents]))
+}
+
+fn unseal(sealed: [u8]) -> [u8]? {
+  checksum = try sealed.le32(0)
+  if crc.crc32c(0, sealed[4..]) == checksum { sealed[4..] } else { none }
+}

@@ -1,0 +1,85 @@
+import bytes
+import io
+import system { FakeDisk }
+import ./database { Change, Database }
+import ./samples { change }
+
+with Fs, Disk, FileInfo, FileControl = FakeDisk.new()
+
+fn save(take next: Change) { Store.open("db").save(next) }
+
+// Leaves a snapshot and two changes in log.1.
+fn fill() {
+  create("db")
+  save(:submitted([change("ana", "", "a b c d e f g h")]))
+  save(:committed([0]))
+  save(:submitted([change("ben", "a", "b")]))
+}
+
+test "reads back what was saved, from a log that stays within twice the data's size" {
+  create("db")
+  var expected = Database.new(), logs_used = Set<Int>()
+  for round in 0..60 {
+    next: Change = match round % 3 {
+      2 => :committed([1])
+      else => :submitted([change("t{round % 7}", "a", "k{round % 4} k{round % 5}")])
+    }
+
+    expected.apply(next)
+    save(next)
+    expect read("db") == expected
+
+    log = read_head("db").log
+    logs_used.add(log)
+    expect io.list_names("db") == ["head", "log.{log}"]
+    expect io.read(log_path("db", log)).size <= 2 * bytes.encode(expected).size
+  }
+
+  expect logs_used.size == 2
+}
+
+test "only `create` makes a database, and it never replaces one" {
+  expect read("db") fails Fault.no_database
+  io.make_folders("db")
+  expect Store.open("db") fails Fault.no_database
+
+  fill()
+  before = read("db")
+  create("db")
+  expect read("db") == before
+}
+
+test "what a crash left past the end of the log is ignored, and then written over" {
+  fill()
+  var expected = read("db")
+  io.save("db/log.1", io.read("db/log.1") + List.filled(500, u8(7)))
+  expect read("db") == expected
+
+  next = Change.submitted([change("cy", "", "c")])
+  expected.apply(next)
+  save(next)
+  expect read("db") == expected
+}
+
+test "a file with a changed byte, or that's cut short or missing, is reported as damaged" {
+  fill()
+  name = each("head", "log.1")
+  intact = io.read("db/{name}")
+  for at in 0..intact.size {
+    var changed = copy intact
+    changed[at] ^= 1
+    for contents in [changed[..], intact[..at]] {
+      io.save("db/{name}", contents)
+      expect read("db") fails Fault.damaged(file) and file == name
+    }
+  }
+
+  io.remove("db/{name}")
+  expect Store.open("db") fails Fault.damaged(file) and file == name
+}
+
+test "`create` doesn't hide a lost head" {
+  fill()
+  io.remove("db/head")
+  expect create("db") fails Fault.damaged("head")
+}
