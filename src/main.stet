@@ -1,48 +1,98 @@
-// program [FILE]
-//
-// Reads the named file, or standard input if there's none, passes the bytes to the rules module,
-// and writes the result to standard output.
+// The `reorder` command. Each subcommand returns its output, which is only printed once the
+// database has been saved and unlocked.
 import cli
 import io
 import system
-import ./sample
+import ./database { NameTaken }
+import ./script
+import ./storage { Store }
 
-// Reads a file, and writes the result.
-data Options { file: cli.File? }
+// Collects transactions into batches, and commits each batch in an order that saves those it can.
+data Options { command: Command }
 
-Options is cli.Cli { file as "FILE" }
+type Command =
+  | init(database: cli.File)                    // make an empty database in this folder
+  | submit(database: cli.File, Submit)          // add a script's transactions to the open batch
+  | show(database: cli.File, keys: List<Text>)  // print these records, or all, as KEY@VERSION VALUE
 
-// The ways that a run can fail. Each one holds the message for the user.
-type Failure = read_failed(Text) | write_failed(Text)
-
-// This keeps the whole input in memory. If it may be large, use the reader's `each_line` instead.
-fn read_input(file: cli.File?) -> List<u8> {
-  reader = if file is some(named) { io.reader(named.path()) } else { io.stdin() }
-  reader.read_all()
+data Submit {
+  script: cli.File?,  // standard input if it's left out
 }
 
-// If you add commands that change saved data, have them all save through one function, and check
-// your rules about that data there (`stet doc PROVE-MORE.change`).
-fn run(options: Options) {
-  input = read_input(options.file) catch e { fail Failure.read_failed("{e}") }
-  output = sample.process(input)
-  io.with_stdout(printer => printer(output)) catch e {
-    fail Failure.write_failed("the output is incomplete: {e.text()}")
+Options is cli.Cli { command as "COMMAND" }
+Submit is cli.Cli { script as "SCRIPT" }
+
+data BadKey { key: Text }
+
+fn init(folder: Path) -> Text {
+  storage.create(folder)
+  "The database is ready.\n"
+}
+
+fn submit(folder: Path, script_path: Path?) -> Text {
+  // The script is read first, so that a slow pipe keeps nobody else waiting.
+  var parser = script.Parser.new()
+  io.reader_or_stdin(script_path).each_line(line => parser.add_line(line))
+  submitted = parser.finish()
+
+  store = Store.open(folder)
+  number = store.database.open_batch_number()
+  receipt = submitted.map(transaction => "{transaction.name} is in batch {number}.\n").join("")
+  newcomers = store.database.newcomers(submitted)
+  if not newcomers.is_empty() { store.save(:submitted(newcomers)) }
+  receipt
+}
+
+fn show(folder: Path, keys: [Text]) -> Text {
+  if keys.first_where(key => not script.is_key(key)) is some(key) { fail BadKey { key } }
+
+  state = storage.read(folder)
+  var output = ""
+  for key in if keys.is_empty() { state.records.keys().sorted() } else { copy keys } {
+    match state.records.get(key) {
+      some(record) => output.add("{key}@{record.version} {record.value}\n")
+      none => output.add("{key}@0\n")
+    }
+  }
+
+  output
+}
+
+fn run(command: Command) -> Text {
+  match command {
+    :init(folder) => init(folder.path())
+    :submit(folder, options) => submit(folder.path(), options.script?.path())
+    :show(folder, keys) => show(folder.path(), keys)
   }
 }
 
-// Prints the message on standard error, with any control characters escaped, and returns the code.
-fn report_error(exit_code: u8, message: Str) -> u8 {
-  io.report(exit_code, "program: {system.unquoted_line(message)}")
+const refused: u8 = 1
+const cannot_use_files: u8 = 2
+const output_lost: u8 = 3
+
+fn stop(exit_code: u8, message: Str) -> u8 {
+  io.report(exit_code, "reorder: {system.unquoted_line(message)}")
 }
 
 fn main() -> u8 {
-  options = cli.read<Options>("program") catch e { return cli.report(e) }
-  run(options) catch failure {
-    return match failure {
-      :read_failed(message) => report_error(2, message)
-      :write_failed(message) => report_error(3, message)
+  options = cli.read<Options>("reorder") catch e { return cli.report(e) }
+  output = run(options.command) catch e {
+    return match e {
+      script.Mistake(mistake) =>
+        stop(refused, "line {mistake.line_number}: {mistake.problem.message}")
+      NameTaken(taken) =>
+        stop(refused, "the open batch has a different transaction named {taken.name}")
+      BadKey(bad) => stop(refused, "\"{bad.key}\" isn't a key, which is one word with no @")
+      storage.Fault(:no_database) =>
+        stop(cannot_use_files, "there's no database there, and `init` makes one")
+      storage.Fault(:damaged(file)) =>
+        stop(cannot_use_files, "the database's file {file} is damaged or missing")
+      io.Error(problem) => stop(cannot_use_files, "{problem}")
     }
+  }
+
+  io.write_stdout(output) catch e {
+    return stop(output_lost, "the command was carried out, but its output was lost: {e}")
   }
 
   0

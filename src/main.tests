@@ -1,81 +1,65 @@
-// These tests run the real main on a simulated machine. Add your spec's examples here.
-import tasks
-import server/scenarios { CommandResult, check_concurrent, run_command, start_command }
+// These tests run the real main on a simulated machine.
+import server/scenarios { CommandResult, run_command, start_command }
 
-// Runs a test's commands on a machine that starts with these files.
-fn with_tool(scene: fn()) {
-  scenarios.run(main, autostart: false, files: [("in", "a\nb\n")], scene)
-}
+const scripts: [(Str, [u8])] = [
+  ("ana", "transaction ana\nread a@0\nwrite b by ana\nend\n"),
+  ("ben", "transaction ben priority 1\nread b@0\nwrite a by ben\nend\n"),
+]
 
-// Commands that may run at the same time on the same files. List every command that writes, and one
-// that reads. The test pauses one command at each of its file operations in turn, and runs the
-// other meanwhile. If two runs never share a file, delete this table and its test.
-table Concurrent | arguments: Str {
-  read           | "in"
-}
-
-test "two commands at once act as if one ran after the other" (
-  first: Concurrent,
-  second: Concurrent,
-) with scenarios {
-  // `busy` lists the messages with which a command refuses to run beside another on purpose.
-  with_tool(() => check_concurrent(first.arguments, second.arguments, busy: ["it's busy"]))
-}
-
-// A test like this one suits a command that writes files. It tries a kill, a power loss and a
-// failing disk at each of the command's file operations, and then runs the command again. `reads`
-// are commands that print the state. Without them, it compares the files.
-//
-//   test "whatever fails, the state is the old one or the new one" with scenarios {
-//     with_tool(() => check_all_or_nothing("append in c", reads: ["show c"]))
-//   }
-
-// The generated input uses only a few words, so that the same word often appears more than once.
-table Word | text: Str {
-  a        | "a"
-  b        | "b"
-  blank    | ""
-}
-
-// Replace this with a model of your spec: work out the answer in a slow and obvious way, and
-// compare the whole output.
-test "matches a simple model" (words: List<Word>, ends_with_newline: Bool) with scenarios {
-  var input = words.map(word => word.text).join("\n")
-  if ends_with_newline { input += "\n" }
-  expected = input  // Compute this from `words`, as the spec describes.
-  with_tool(() => {
-    expect run_command("", input: input) == CommandResult { stdout: expected }
+// Runs a test's commands on a machine that has those scripts, and an empty database in db.
+fn with_database(scene: fn()) {
+  scenarios.run(main, autostart: false, files: scripts, () => {
+    expect output_of("init db") == "The database is ready.\n"
+    scene()
   })
 }
 
-// Changes one byte of a valid input, or truncates the input there. A loop that stops making
-// progress runs into the limits and fails this test.
-test "damaged input doesn't hang the program" (position: u16, new_byte: u8?) {
-  var input = copy "a\nb\n".bytes  // Use an input that has every part of your format in it.
-  index = Int(position) % input.size
-  if new_byte is some(byte) { input[index] = byte } else { input.truncate(index) }
-  _ = tasks.isolated(
-    limits: tasks.Limits { cpu: :total(1s), memory: 1 << 28 },
-    () => sample.process(input).size,
-  )
+// The command has to succeed.
+fn output_of(arguments: Str, input: Str = "") -> Text {
+  outcome = run_command(arguments, input: input)
+  expect outcome.exit_code == 0 and outcome.stderr == ""
+  outcome.stdout
 }
 
-// Write one line for each case. Keep long output in a file:
-// `const expected: [u8] = embed "../test/a.out"`.
-test "the spec's examples, and each exit code" with scenarios {
-  with_tool(() => {
-    expect run_command("in") == CommandResult { stdout: "a\nb\n" }
-    expect run_command("x")
-      == CommandResult { exit_code: 2, stderr: "program: \"x\": no such file or folder\n" }
-    expect run_command("--help").stdout.contains("usage")
+fn failure(exit_code: u8, message: Str) -> CommandResult {
+  CommandResult { exit_code, stderr: "reorder: {message}\n" }
+}
+
+test "a submitted transaction joins the open batch, and changes no record yet" with scenarios {
+  with_database(() => {
+    expect output_of("submit db ana") == "ana is in batch 1.\n"
+    expect output_of("submit db", "transaction cy\r\nend\r\ntransaction di\nend")
+      == "cy is in batch 1.\ndi is in batch 1.\n"
+    expect output_of("show db") == ""
+    expect output_of("show db b a") == "b@0\na@0\n"
   })
 }
 
-// To choose another code, print with `io.write_stdout`.
-test "a reader that goes away ends the tool with 141" with scenarios {
-  with_tool(() => {
-    process = start_command("in")
+test "a script that's refused adds none of its transactions" with scenarios {
+  with_database(() => {
+    _ = output_of("submit db ana")
+    expect run_command("submit db", input: "transaction ben\nend\ntransaction ana\nend\n")
+      == failure(1, "the open batch has a different transaction named ana")
+    expect run_command("submit db", input: "transaction ben\nend\ntransaction cy\nwrite a cut sh")
+      == failure(1, "line 3: this transaction has no `end`")
+    expect output_of("submit db ben") == "ben is in batch 1.\n"
+  })
+}
+
+test "each failure has its message and exit code" with scenarios {
+  with_database(() => {
+    expect run_command("show db a@1")
+      == failure(1, `"a@1" isn't a key, which is one word with no @`)
+    expect run_command("submit typo ana")
+      == failure(2, "there's no database there, and `init` makes one")
+    expect run_command("submit db typo") == failure(2, `"typo": no such file or folder`)
+    expect run_command("show").exit_code == 2
+
+    process = start_command("show db a")
     process.close_output()
-    expect process.wait_for_exit(1m) == 141
+    expect process.wait_for_exit(1m) == 3
+
+    scenarios.write_file("db/head", "scribble")
+    expect run_command("show db") == failure(2, "the database's file head is damaged or missing")
   })
 }
