@@ -4,6 +4,8 @@ import cli
 import io
 import system
 import ./database { NameTaken }
+import ./planner
+import ./report
 import ./script
 import ./storage { Store }
 
@@ -13,6 +15,8 @@ data Options { command: Command }
 type Command =
   | init(database: cli.File)                    // make an empty database in this folder
   | submit(database: cli.File, Submit)          // add a script's transactions to the open batch
+  | preview(database: cli.File)                 // print what a commit would do now
+  | commit(database: cli.File)                  // order and commit the open batch
   | show(database: cli.File, keys: List<Text>)  // print these records, or all, as KEY@VERSION VALUE
 
 data Submit {
@@ -43,6 +47,27 @@ fn submit(folder: Path, script_path: Path?) -> Text {
   receipt
 }
 
+fn preview(folder: Path) -> Text {
+  state = storage.read(folder)
+  plan = planner.choose(state.records, state.batch)
+  title = "Batch {state.open_batch_number()}, if it's committed now"
+  report.describe(title, state.records, state.batch, plan)
+}
+
+fn commit(folder: Path) -> Text {
+  store = Store.open(folder)
+  state = store.database
+  number = state.open_batch_number()
+  if state.batch.is_empty() {
+    return "Batch {number} is empty, so there's nothing to commit.\n"
+  }
+
+  plan = planner.choose(state.records, state.batch)
+  text = report.describe("Batch {number}", state.records, state.batch, plan)
+  store.save(:committed(plan.order))
+  text
+}
+
 fn show(folder: Path, keys: [Text]) -> Text {
   if keys.first_where(key => not script.is_key(key)) is some(key) { fail BadKey { key } }
 
@@ -62,6 +87,8 @@ fn run(command: Command) -> Text {
   match command {
     :init(folder) => init(folder.path())
     :submit(folder, options) => submit(folder.path(), options.script?.path())
+    :preview(folder) => preview(folder.path())
+    :commit(folder) => commit(folder.path())
     :show(folder, keys) => show(folder.path(), keys)
   }
 }

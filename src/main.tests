@@ -35,6 +35,48 @@ test "a submitted transaction joins the open batch, and changes no record yet" w
   })
 }
 
+test "a commit does what its preview said, and opens the next batch" with scenarios {
+  outcome = """
+    1 accepted, 1 rejected. First-come validation would accept 1.
+
+    Order:
+      1. ben (first-come would reject it)
+
+    Rejected:
+      ana would close a cycle: ana -> ben -> ana
+        ana (priority 0) read a, which ben writes
+        ben (priority 1) read b, which ana writes
+
+    """
+
+  with_database(() => {
+    for name in ["ana", "ben", "ana"] { _ = output_of("submit db {name}") }
+    expect output_of("preview db") == "Batch 1, if it's committed now: {outcome}"
+    expect output_of("show db") == ""
+    expect output_of("commit db") == "Batch 1: {outcome}"
+    expect output_of("show db") == "a@1 by ben\n"
+    expect output_of("commit db") == "Batch 2 is empty, so there's nothing to commit.\n"
+
+    expect output_of("submit db ana") == "ana is in batch 2.\n"
+    expect output_of("commit db").ends_with("ana is stale: it read a@0, which is now a@1\n")
+    expect output_of("show db") == "a@1 by ben\n"
+  })
+}
+
+test "a transaction that keeps losing wins in the end" with scenarios {
+  with_database(() => {
+    for version, winner in ["star", "star", "star", "extra", "star"] {
+      for (name, priority) in [("star", 2), ("extra", 0)] {
+        steps = "read a@{version}\nwrite a {name}\nend"
+        _ = output_of("submit db", "transaction {name} priority {priority}\n{steps}")
+      }
+
+      _ = output_of("commit db")
+      expect output_of("show db") == "a@{version + 1} {winner}\n"
+    }
+  })
+}
+
 test "a script that's refused adds none of its transactions" with scenarios {
   with_database(() => {
     _ = output_of("submit db ana")

@@ -1,0 +1,37 @@
+import ./planner
+import ./samples { change, sample_records }
+import ./transactions { Transaction }
+
+fn report_on(batch: [Transaction]) -> Text {
+  describe("Batch 3", sample_records(), batch, planner.choose(sample_records(), batch))
+}
+
+test "gives the order, marks who was saved, and explains each rejection" {
+  batch = [
+    Transaction { ..change("ana", "a", "b"), past_rejections: 1 },
+    change("ben", "b", "c", 2),
+    change("cy", "d c", "e a"),
+    change("di", "a moved", "d"),
+  ]
+
+  expect report_on(batch) == """
+    Batch 3: 2 accepted, 2 rejected. First-come validation would accept 2.
+
+    Order:
+      1. ben (first-come would reject it)
+      2. ana
+
+    Rejected:
+      cy would close a cycle: cy -> ben -> ana -> cy
+        cy (priority 0) read c, which ben writes
+        ben (priority 2) read b, which ana writes
+        ana (priority 0 + 1 past rejection) read a, which cy writes
+      di is stale: it read moved@1, which is now moved@2
+
+    """
+}
+
+test "leaves out a section that would be empty" {
+  expect not report_on([change("ana", "a", "a")]).contains("Rejected:")
+  expect not report_on([change("di", "moved", "a")]).contains("Order:")
+}
