@@ -17,16 +17,23 @@ type Command =
   | submit(database: cli.File, Submit)          // add a script's transactions to the open batch
   | preview(database: cli.File)                 // print what a commit would do now
   | commit(database: cli.File)                  // order and commit the open batch
+  | report(database: cli.File, Report)          // print again what a commit printed
   | show(database: cli.File, keys: List<Text>)  // print these records, or all, as KEY@VERSION VALUE
 
 data Submit {
   script: cli.File?,  // standard input if it's left out
 }
 
+data Report {
+  batch: Int?,  // the latest if it's left out
+}
+
 Options is cli.Cli { command as "COMMAND" }
 Submit is cli.Cli { script as "SCRIPT" }
+Report is cli.Cli { batch as "BATCH" }
 
 data BadKey { key: Text }
+data NotCommitted {}
 
 fn init(folder: Path) -> Text {
   storage.create(folder)
@@ -64,6 +71,7 @@ fn commit(folder: Path) -> Text {
 
   plan = planner.choose(state.records, state.batch)
   text = report.describe("Batch {number}", state.records, state.batch, plan)
+  store.save_report(text)
   store.save(:committed(plan.order))
   text
 }
@@ -89,6 +97,8 @@ fn run(command: Command) -> Text {
     :submit(folder, options) => submit(folder.path(), options.script?.path())
     :preview(folder) => preview(folder.path())
     :commit(folder) => commit(folder.path())
+    :report(folder, options) => storage.read_report(folder.path(), options.batch)
+      else fail NotCommitted {}
     :show(folder, keys) => show(folder.path(), keys)
   }
 }
@@ -110,6 +120,7 @@ fn main() -> u8 {
       NameTaken(taken) =>
         stop(refused, "the open batch has a different transaction named {taken.name}")
       BadKey(bad) => stop(refused, "\"{bad.key}\" isn't a key, which is one word with no @")
+      NotCommitted(_) => stop(refused, "that batch hasn't been committed")
       storage.Fault(:no_database) =>
         stop(cannot_use_files, "there's no database there, and `init` makes one")
       storage.Fault(:damaged(file)) =>

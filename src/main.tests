@@ -77,6 +77,26 @@ test "a transaction that keeps losing wins in the end" with scenarios {
   })
 }
 
+test "each committed batch's report can be printed again" with scenarios {
+  with_database(() => {
+    not_committed = failure(1, "that batch hasn't been committed")
+    expect run_command("report db") == not_committed
+
+    _ = output_of("submit db ana")
+    first = output_of("commit db")
+    _ = output_of("submit db ben")
+    second = output_of("commit db")
+    expect output_of("report db 1") == first
+    expect output_of("report db 2") == second
+    expect output_of("report db") == second
+    for number in [-1, 0, 3] { expect run_command("report db {number}") == not_committed }
+
+    scenarios.write_file("db/reports/1", second)
+    expect run_command("report db 1")
+      == failure(2, "the database's file reports/1 is damaged or missing")
+  })
+}
+
 test "a script that's refused adds none of its transactions" with scenarios {
   with_database(() => {
     _ = output_of("submit db ana")

@@ -2,6 +2,7 @@
 //
 //     log.0 or log.1   a snapshot, and then each change that has been made since
 //     head             which log is in use, how much of it counts, and the checksum of that much
+//     reports/N        what was printed for batch N
 //
 // A change takes effect at the moment that `head` is replaced, which is after the log is synced.
 // So whatever a crash leaves is past the end that counts, and a fault before that end is damage.
@@ -56,6 +57,29 @@ pub fn Store.save(take self, take change: Change) {
   } else {
     start_other_log(folder, head, snapshot)
   }
+}
+
+// Call this before the commit is saved, so that no committed batch is ever without its report. If
+// the commit then isn't saved, the next one replaces the report.
+pub fn Store.save_report(self, text: Str) {
+  io.make_folders("{@folder}/reports")
+  save_sealed("{@folder}/reports/{@database.open_batch_number()}", text)
+}
+
+// Returns the report on that batch, or on the latest, or none if it hasn't been committed.
+pub fn read_report(folder: Path, wanted: Int?) -> Text? {
+  latest = read(folder).batches_committed
+  number = wanted else latest
+  if not 1 <= number <= latest { return none }
+
+  // This needs no lock, since a committed batch's report never changes.
+  damage = Fault.damaged("reports/{number}")
+  sealed = io.read("{folder}/reports/{number}") catch io.Error { reason: :missing, .. } {
+    fail damage
+  }
+
+  text = unseal(sealed)?.utf8() else fail damage
+  text
 }
 
 fn append(folder: Path, head: Head, entry: [u8]) {
