@@ -125,6 +125,8 @@ fn main() -> u8 {
         stop(cannot_use_files, "there's no database there, and `init` makes one")
       storage.Fault(:damaged(file)) =>
         stop(cannot_use_files, "the database's file {file} is damaged or missing")
+      storage.Fault(:unconfirmed(cause)) =>
+        stop(cannot_use_files, "{cause}, so the change may or may not have been saved")
       io.Error(problem) => stop(cannot_use_files, "{problem}")
     }
   }

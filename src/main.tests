@@ -1,9 +1,12 @@
 // These tests run the real main on a simulated machine.
-import server/scenarios { CommandResult, run_command, start_command }
+import server/scenarios {
+  CommandResult, check_all_or_nothing, check_concurrent, run_command, start_command,
+}
 
 const scripts: [(Str, [u8])] = [
   ("ana", "transaction ana\nread a@0\nwrite b by ana\nend\n"),
   ("ben", "transaction ben priority 1\nread b@0\nwrite a by ben\nend\n"),
+  ("cy", "transaction cy\nwrite c by cy\ndelete long\nend\n"),
 ]
 
 // Runs a test's commands on a machine that has those scripts, and an empty database in db.
@@ -124,4 +127,72 @@ test "each failure has its message and exit code" with scenarios {
     scenarios.write_file("db/head", "scribble")
     expect run_command("show db") == failure(2, "the database's file head is damaged or missing")
   })
+}
+
+// Together these print all that a database holds.
+const views: [Text] = ["show db", "preview db", "report db"]
+
+// Commits a long record, and leaves a cycle in the open batch. A commit then only adds to the log,
+// unless cy's script is submitted too, which deletes that record.
+fn with_open_cycle(scene: fn()) {
+  with_database(() => {
+    _ = output_of("submit db", "transaction setup\nwrite long {"x".repeat(600)}\nend")
+    _ = output_of("commit db")
+    _ = output_of("submit db ana")
+    _ = output_of("submit db ben")
+    scene()
+  })
+}
+
+fn log_in_use() -> Text {
+  if scenarios.read_file_bytes("db/log.0") is none { "log.1" } else { "log.0" }
+}
+
+test "the crash tests below reach both ways of saving a commit" with scenarios {
+  deletes_long_record = each(false, true)
+  with_open_cycle(() => {
+    if deletes_long_record { _ = output_of("submit db cy") }
+    before = log_in_use()
+    _ = output_of("commit db")
+    expect (log_in_use() != before) == deletes_long_record
+  })
+}
+
+test "whatever fails, `init` makes a whole database or none" with scenarios {
+  scenarios.run(main, autostart: false, () => check_all_or_nothing("init db", reads: views))
+}
+
+test "whatever fails, the first script is submitted or it isn't" with scenarios {
+  with_database(() => check_all_or_nothing("submit db ana", reads: views))
+}
+
+test "whatever fails, a later script is submitted or it isn't" with scenarios {
+  with_open_cycle(() => check_all_or_nothing("submit db cy", reads: views))
+}
+
+test "whatever fails, a commit that adds to the log is all or nothing" with scenarios {
+  with_open_cycle(() => check_all_or_nothing("commit db", reads: views))
+}
+
+test "whatever fails, a commit that starts a new log is all or nothing" with scenarios {
+  with_open_cycle(() => {
+    _ = output_of("submit db cy")
+    check_all_or_nothing("commit db", reads: views)
+  })
+}
+
+table Concurrent | arguments: Str {
+  init           | "init db"
+  submit_again   | "submit db ana"
+  submit_new     | "submit db cy"
+  commit         | "commit db"
+  preview        | "preview db"
+  report         | "report db"
+}
+
+test "two commands at once act as if one ran after the other" (
+  first: Concurrent,
+  second: Concurrent,
+) with scenarios {
+  with_open_cycle(() => check_concurrent(first.arguments, second.arguments, reads: views))
 }

@@ -11,7 +11,10 @@ import crc
 import io
 import ./database { Change, Database }
 
-pub type Fault = no_database | damaged(file: Text)
+pub type Fault =
+  | no_database
+  | damaged(file: Text)
+  | unconfirmed(cause: io.Error)  // The disk failed, and either all of a change is saved or none.
 
 // A new database has a `size` of 0, and no log yet.
 data Head { log: LogNumber = 0, size: Size = 0, checksum: u32 = 0 }
@@ -40,10 +43,12 @@ pub fn read(folder: Path) -> Database {
 pub fn Store.open(folder: Path) -> Store {
   held = lock(folder, shared: false)
   head = read_head(folder)
-  Store { folder, lock: held, head, database: replay(folder, head) }
+  state = replay(folder, head)
+  remove_unused_log(folder, head)  // A crash may have left one.
+  Store { folder, lock: held, head, database: state }
 }
 
-// Makes the change durable. If this fails, either all of the change was saved or none of it.
+// Makes the change durable.
 pub fn Store.save(take self, take change: Change) {
   Store { folder, lock: _lock, head, database: before } = take self
   entry = bytes.encode(change)
@@ -52,10 +57,14 @@ pub fn Store.save(take self, take change: Change) {
 
   // A log that would be over twice the size of what it describes is started again.
   snapshot = bytes.encode(after)
-  if head.size > 0 and head.size + entry.size <= 2 * snapshot.size {
-    append(folder, head, entry)
-  } else {
-    start_other_log(folder, head, snapshot)
+  {
+    if head.size > 0 and head.size + entry.size <= 2 * snapshot.size {
+      append(folder, head, entry)
+    } else {
+      start_other_log(folder, head, snapshot)
+    }
+  } catch cause {
+    fail Fault.unconfirmed(cause)
   }
 }
 
@@ -95,10 +104,10 @@ fn start_other_log(folder: Path, head: Head, snapshot: [u8]) {
   fresh = Head { log: 1 - head.log, size: snapshot.size, checksum: crc.crc32c(0, snapshot) }
   io.save(log_path(folder, fresh.log), snapshot)
   save_sealed("{folder}/head", bytes.encode(fresh))
-
-  // The change is saved by now, so this mustn't fail it. The next new log replaces a leftover.
-  io.remove(log_path(folder, head.log)) catch e { Log.line("couldn't remove the old log: {e}") }
+  remove_unused_log(folder, fresh)
 }
+
+fn remove_unused_log(folder: Path, head: Head) { io.remove(log_path(folder, 1 - head.log)) }
 
 fn lock(folder: Path, shared: Bool) -> io.Lock {
   io.lock("{folder}/", shared: shared) catch io.Error { reason: :missing, .. } {

@@ -83,3 +83,11 @@ test "`create` doesn't hide a lost head" {
   io.remove("db/head")
   expect create("db") fails Fault.damaged("head")
 }
+
+test "a full disk leaves the database as it was" {
+  fill()
+  before = read("db")
+  Fs.free_bytes = 0
+  expect save(:committed([0])) fails Fault.unconfirmed(io.Error { reason: :full, .. })
+  expect read("db") == before
+}
