@@ -1,6 +1,27 @@
 // What follows for any plan that passes the check, in the words of SPEC.md.
+import ./database { record_after }
 import ./rules { Plan, is_cycle, is_fresh, is_sound, must_precede }
-import ./transactions { Records, Transaction }
+import ./transactions { Records, Transaction, Version }
+
+// Every accepted transaction's reads are still true at its place in the chosen order: once those
+// ahead of it have run, each record that it read is as it was, at the version that it saw.
+pub proof fn reads_are_still_true(
+  records: Records,
+  batch: [Transaction],
+  plan: Plan,
+  new_version: Version,
+  place: Size,
+  key: Text,
+) {
+  require is_sound(records, batch, plan), place < plan.order.size
+  require batch[plan.order[place]].reads.has(key)
+  claim rules.is_current(records, key, batch[plan.order[place]].reads[key])
+  claim record_after(records, batch, plan.order[..place], new_version, key) == records.get(key)
+
+  prove every ahead in 0..=place {
+    record_after(records, batch, plan.order[..ahead], new_version, key) == records.get(key)
+  }
+}
 
 // A batch with no stale reads and no cycles loses nobody.
 pub proof fn loses_nobody(records: Records, batch: [Transaction], plan: Plan, index: Size) {

@@ -6,6 +6,7 @@ import system
 import ./database { NameTaken }
 import ./planner
 import ./report
+import ./rules
 import ./script
 import ./storage { Store }
 
@@ -31,6 +32,16 @@ data Report {
 Options is cli.Cli { command as "COMMAND" }
 Submit is cli.Cli { script as "SCRIPT" }
 Report is cli.Cli { batch as "BATCH" }
+
+// No command, now or later, commits an order unless it's from a plan that keeps the rules for the
+// very records and batch that it's applied to.
+claim before Store.save(store, change) {
+  if change is :committed(order) {
+    last planner.choose returned plan
+      and plan.order == order
+      and rules.is_sound(store.database.records, store.database.batch, plan)
+  }
+}
 
 data BadKey { key: Text }
 data NotCommitted {}
