@@ -1,0 +1,30 @@
+#!/bin/sh
+# Commits batches of 100,000 transactions, in shapes that would each take quadratic time or memory
+# if the graph or the search were the plain one.
+set -eu
+
+# $1 names the shape, $2 is awk that prints transaction i of n, and $3 is the expected summary.
+try_batch() {
+  awk -v n=100000 'function t(name, steps) { print "transaction " name "\n" steps "\nend" }
+    BEGIN { for (i = 0; i < n; i++) { '"$2"' } }' > script
+  "$PROGRAM" init "$1" > /dev/null
+  "$PROGRAM" submit "$1" script > /dev/null
+  timeout 30 "$PROGRAM" commit "$1" > out
+  head -n 1 out | grep -qF "Batch 1: $3." || { echo "$1: $(head -n 1 out)"; exit 1; }
+}
+
+try_batch chain 't(i, "read k" (i + 1) "@0\nwrite k" i " v")' '100000 accepted, 0 rejected'
+test "$("$PROGRAM" show chain | wc -l)" -eq 100000
+
+try_batch ring 't(i, "read k" i "@0\nwrite k" ((i + 1) % n) " v")' '99999 accepted, 1 rejected'
+
+try_batch busy-record 't(i, i % 2 ? "read k@0" : "write k v")' '100000 accepted, 0 rejected'
+
+try_batch all-rivals 't(i, "read k@0\nwrite k v")' '1 accepted, 99999 rejected'
+
+try_batch one-giant '
+  if (i == 0) {
+    print "transaction giant\nwrite sheet v"
+    for (k = 1; k < n; k++) print "read k" k "@0"
+    print "end"
+  } else t(i, "read sheet@0\nwrite k" i " v")' '1 accepted, 99999 rejected'
