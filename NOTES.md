@@ -20,3 +20,22 @@
    of a rejected one's.
 6. What a command has confirmed survives a crash or a power cut, and no batch is ever half saved.
 7. Directors who submit at the same time never lose each other's transactions.
+
+## Other rules that a user would notice
+- A batch stays open until someone runs `commit`. Committing an empty one does nothing.
+- Each place in the order goes to the earliest arrival that has nobody left to wait for.
+- A script joins the batch whole or not at all. It's refused if a transaction has no `end`, reads a
+  record twice or writes one twice, or if two have the same name.
+- Sending a transaction again while its batch is open changes nothing. A different one with that name
+  is refused, and none can be withdrawn. Once the batch is committed, sending it again is a new request.
+- Every read is of the records as they were before the batch, wherever its line is. Staleness is
+  judged at the commit, and a version that doesn't exist yet is stale too.
+- Conflicts go by key and not by value, so writing the value that's already there still counts.
+- A read of version 0 is true whenever the record is missing, even if it has existed in between.
+- Keys are compared byte by byte, and have no @. A value can't be empty, and loses the blanks around
+  it. Scripts are UTF-8, with no control characters but tabs outside comments.
+- A rejection shows one stale read or one cycle, which may not be the only one or the shortest.
+- If the disk fails while a change is being saved, all or none of it may be there. `preview` and
+  `report` show which.
+- A damaged database is refused and left as it is. Nothing repairs it.
+- Each batch's report is kept forever.

@@ -28,6 +28,31 @@ fn failure(exit_code: u8, message: Str) -> CommandResult {
   CommandResult { exit_code, stderr: "reorder: {message}\n" }
 }
 
+const readme: [u8] = embed "../README.md"
+const schedule: [u8] = embed "../examples/schedule.txt"
+const changes: [u8] = embed "../examples/changes.txt"
+
+test "the README's example prints what it says" with scenarios {
+  with_database(() => {
+    expect run_command("submit db", input: schedule).exit_code == 0
+    _ = output_of("commit db")
+    expect run_command("submit db", input: changes).exit_code == 0
+    quoted = output_of("commit db")
+      .lines()
+      .map(line => if line == "" { "\n" } else { "    {line}\n" })
+      .join("")
+    expect readme.contains("prints:\n\n{quoted}\n|")
+    expect output_of("show db") == """
+      cast/mara@1 called at 07:30
+      location/diner@2 open until 16:00
+      location/rooftop@1 open from 08:00
+      scene/12@2 08:00 on the rooftop
+      scene/14@2 13:00 in the diner
+
+      """
+  })
+}
+
 test "a submitted transaction joins the open batch, and changes no record yet" with scenarios {
   with_database(() => {
     expect output_of("submit db ana") == "ana is in batch 1.\n"
