@@ -17,10 +17,6 @@ pub proof fn reads_are_still_true(
   require batch[plan.order[place]].reads.has(key)
   claim rules.is_current(records, key, batch[plan.order[place]].reads[key])
   claim record_after(records, batch, plan.order[..place], new_version, key) == records.get(key)
-
-  prove every ahead in 0..=place {
-    record_after(records, batch, plan.order[..ahead], new_version, key) == records.get(key)
-  }
 }
 
 // A batch with no stale reads and no cycles loses nobody.
@@ -46,10 +42,7 @@ pub proof fn cannot_be_added_back(
   require plan.verdicts[loser] is :cycle(_)
   claim not keeps_readers_ahead(batch, plan.order + [loser], places)
 
-  prove rules.is_justified(records, batch, plan, loser)
-
   if plan.verdicts[loser] is :cycle(ring) {
-    prove every member in ring { (plan.order + [loser]).has(member) }
     cycle_has_no_order(batch, plan.order + [loser], places, ring)
   }
 }
@@ -66,6 +59,7 @@ proof fn cycle_has_no_order(batch: [Transaction], members: [Size], places: [Int]
   require is_cycle(batch, ring), every member in ring { members.has(member) }
   claim not keeps_readers_ahead(batch, members, places)
 
+  // Places would only rise along the ring, so its last member couldn't be ahead of its first.
   if keeps_readers_ahead(batch, members, places) {
     prove every at in 0..ring.size {
       ring[at] < batch.size and places[ring[0]] <= places[ring[at]]

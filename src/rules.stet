@@ -125,7 +125,6 @@ fn check_reads(records: Records, batch: [Transaction], order: [Size]) -> Bool {
 
   var written = Set<Text>()
   for place, index in order {
-    invariant keeps_reads_true(records, batch, order[..place])
     invariant every earlier in 0..place {
       every key, _ in batch[order[earlier]].writes { written.has(key) }
     }
