@@ -1,6 +1,6 @@
 // The engine's state, and the two changes that can be made to it.
 import bytes { Bytes }
-import ./transactions { Record, Records, Transaction, Version }
+import ./transactions { Record, Records, Transaction, Version, has_name, has_request }
 
 // `batch` is the open batch, in order of arrival. `past_rejections` counts, for each name, the
 // rejections since it was last accepted.
@@ -27,8 +27,29 @@ pub fn Database.open_batch_number(self) -> Size { @batches_committed + 1 }
 // Returns those that aren't in the open batch yet, with their past rejections filled in. Sending
 // the same one again does no harm, but a different one can't take its name.
 pub fn Database.newcomers(self, take submitted: List<Transaction>) -> List<Transaction> {
+  // Nothing that was sent is dropped: it's a newcomer, or the very same request is there already.
+  claim if succeeds {
+    every sent in old submitted { has_request(@batch, sent) or has_request(result, sent) }
+  }
+
+  // Each newcomer was sent, and takes nobody's name.
+  claim if succeeds {
+    every added in result {
+      has_request(old submitted, added) and not has_name(@batch, added.name)
+    }
+  }
+
+  claim if fails NameTaken(taken) {
+    has_name(@batch, taken.name) and has_name(old submitted, taken.name)
+  }
+
   var index_by_name = Map<Text, Size>(), newcomers = List<Transaction>()
-  for index, transaction in @batch { index_by_name[transaction.name] = index }
+  for index, transaction in @batch {
+    invariant every name, at in index_by_name { at < index and @batch[at].name == name }
+
+    index_by_name[transaction.name] = index
+  }
+
   for edit transaction in submitted {
     transaction.past_rejections = @past_rejections.get(transaction.name) else 0
   }

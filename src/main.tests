@@ -136,6 +136,37 @@ test "a script that's refused adds none of its transactions" with scenarios {
   })
 }
 
+fn script_for_ana(priority: Int, steps: Str) -> Text {
+  "transaction ana priority {priority}\n{steps.replace(", ", "\n")}\nend"
+}
+
+test "a transaction that differs in any way from the one with its name is refused" with scenarios {
+  first = "read a@0, read b@0, write c v, delete d"
+  (priority, steps) = each<(Int, Str)>(
+    (0, first),
+    (2, first),
+    (1, "read a@0, write c v, delete d"),
+    (1, "read a@0, read b@1, write c v, delete d"),
+    (1, "read a@0, read e@0, write c v, delete d"),
+    (1, "read a@0, read b@0, read e@0, write c v, delete d"),
+    (1, "read a@0, read b@0, write c v"),
+    (1, "read a@0, read b@0, write c w, delete d"),
+    (1, "read a@0, read b@0, delete c, delete d"),
+    (1, "read a@0, read b@0, write c v, delete d, delete e"),
+  )
+
+  with_database(() => {
+    _ = output_of("submit db", script_for_ana(1, first))
+    expect run_command("submit db", input: script_for_ana(priority, steps))
+      == failure(1, "the open batch has a different transaction named ana")
+
+    // The first one is still there, and the order of its lines doesn't matter.
+    reordered = script_for_ana(1, "delete d, write c v, read b@0, read a@0")
+    expect output_of("submit db", reordered) == "ana is in batch 1.\n"
+    expect output_of("commit db").starts_with("Batch 1: 1 accepted, 0 rejected.")
+  })
+}
+
 test "each failure has its message and exit code" with scenarios {
   with_database(() => {
     expect run_command("show db a@1")

@@ -18,6 +18,19 @@ pub data Transaction {
   past_rejections: Size = 0,
 }
 
+// They agree in all that a script can say.
+pub spec fn is_same_request(a: Transaction, b: Transaction) -> Bool {
+  a.name == b.name and a.priority == b.priority and a.reads == b.reads and a.writes == b.writes
+}
+
+pub spec fn has_request(batch: [Transaction], sent: Transaction) -> Bool {
+  any member in batch { is_same_request(member, sent) }
+}
+
+pub spec fn has_name(batch: [Transaction], name: Str) -> Bool {
+  any member in batch { member.name == name }
+}
+
 pub fn version_of(records: Records, key: Str) -> Version { records.get(key)?.version else 0 }
 
 // Who wins a cycle. Each rejection is worth a point of priority, so nobody has to lose forever.
