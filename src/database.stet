@@ -1,6 +1,8 @@
 // The engine's state, and the two changes that can be made to it.
 import bytes { Bytes }
-import ./transactions { Record, Records, Transaction, Version, has_name, has_request }
+import ./transactions {
+  Record, Records, Transaction, Version, has_distinct_names, has_name, has_request,
+}
 
 // `batch` is the open batch, in order of arrival. `past_rejections` counts, for each name, the
 // rejections since it was last accepted.
@@ -24,6 +26,15 @@ pub fn Database.new() -> Database { Database {} }
 
 pub fn Database.open_batch_number(self) -> Size { @batches_committed + 1 }
 
+// How often that name has been rejected since it was last accepted.
+pub spec fn Database.rejections_of(self, name: Str) -> Int { @past_rejections.get(name) else 0 }
+
+// Each of these has a name of its own, and carries that name's count of rejections.
+pub spec fn Database.could_be_batch(self, members: [Transaction]) -> Bool {
+  has_distinct_names(members)
+    and every member in members { member.past_rejections == @rejections_of(member.name) }
+}
+
 // Returns those that aren't in the open batch yet, with their past rejections filled in. Sending
 // the same one again does no harm, but a different one can't take its name.
 pub fn Database.newcomers(self, take submitted: List<Transaction>) -> List<Transaction> {
@@ -43,9 +54,24 @@ pub fn Database.newcomers(self, take submitted: List<Transaction>) -> List<Trans
     has_name(@batch, taken.name) and has_name(old submitted, taken.name)
   }
 
+  // Each is given its name's count, whatever it was sent with.
+  claim if succeeds {
+    every added in result { added.past_rejections == @rejections_of(added.name) }
+  }
+
+  claim if succeeds and has_distinct_names(old submitted) { has_distinct_names(result) }
+
+  // It's refused just when a different request has the name, so sending one again is always safe.
+  claim if @could_be_batch(@batch) {
+    fails == any sent in old submitted {
+      has_name(@batch, sent.name) and not has_request(@batch, sent)
+    }
+  }
+
   var index_by_name = Map<Text, Size>(), newcomers = List<Transaction>()
   for index, transaction in @batch {
     invariant every name, at in index_by_name { at < index and @batch[at].name == name }
+    invariant every at in 0..index { index_by_name.has(@batch[at].name) }
 
     index_by_name[transaction.name] = index
   }
@@ -54,7 +80,26 @@ pub fn Database.newcomers(self, take submitted: List<Transaction>) -> List<Trans
     transaction.past_rejections = @past_rejections.get(transaction.name) else 0
   }
 
-  for transaction in take submitted {
+  spec stamped = submitted
+  prove stamped.size == old submitted.size and every at, sent in old submitted {
+    identical(stamped[at], Transaction { ..sent, past_rejections: stamped[at].past_rejections })
+      and stamped[at].past_rejections == @rejections_of(sent.name)
+  }
+
+  for at, transaction in take submitted {
+    invariant every added in newcomers {
+      has_name(stamped[..at], added.name)
+        and not index_by_name.has(added.name)
+        and added.past_rejections == @rejections_of(added.name)
+    }
+
+    invariant if has_distinct_names(stamped) { has_distinct_names(newcomers) }
+
+    prove if index_by_name.get(transaction.name) is some(index) and @could_be_batch(@batch) {
+      has_name(@batch, (old submitted)[at].name)
+        and has_request(@batch, (old submitted)[at]) == (@batch[index] == transaction)
+    }
+
     match index_by_name.get(transaction.name) {
       some(index) => if @batch[index] != transaction { fail NameTaken { name: transaction.name } }
       none => newcomers.push(transaction)
@@ -76,6 +121,12 @@ pub fn Database.apply(edit self, take change: Change) {
       }
   }
 
+  claim if old change is :committed(order) and has_distinct_names(old @batch) {
+    every name: Text {
+      @rejections_of(name) == (old self).rejections_after(order, name)
+    }
+  }
+
   match take change {
     :submitted(added) => @batch.append(added)
     :committed(order) => {
@@ -86,6 +137,13 @@ pub fn Database.apply(edit self, take change: Change) {
       @batch.clear()
     }
   }
+}
+
+// A commit starts an accepted name's count again, adds one to a rejected name's, and leaves the
+// rest alone.
+pub spec fn Database.rejections_after(self, order: [Size], name: Str) -> Int {
+  if any index in order { index < @batch.size and @batch[index].name == name } { return 0 }
+  if has_name(@batch, name) { @rejections_of(name) + 1 } else { @rejections_of(name) }
 }
 
 // What a record is once the transactions in `order` have run, one after the other.

@@ -35,6 +35,17 @@ test "rejections add up under a name until it's accepted" {
   expect seen == [0, 1, 2, 0]
 }
 
+test "a count outlasts the batches that its name sits out, and can't be sent in" {
+  var database = Database.new()
+  database.submit([change("ana", "", "a"), change("ben", "", "b"), change("cy", "", "c")])
+  database.apply(:committed([2]))
+  database.submit([change("ben", "", "b")])
+  database.apply(:committed([0]))
+
+  database.submit(["ana", "ben", "cy", "di"].map(name => Transaction { name, past_rejections: 9 }))
+  expect database.batch.map(transaction => transaction.past_rejections) == [1, 0, 0, 0]
+}
+
 test "a name in the open batch can be sent again, but not changed" {
   var database = Database.new()
   database.submit([change("ana", "", "a")])

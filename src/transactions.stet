@@ -31,6 +31,12 @@ pub spec fn has_name(batch: [Transaction], name: Str) -> Bool {
   any member in batch { member.name == name }
 }
 
+pub spec fn has_distinct_names(batch: [Transaction]) -> Bool {
+  every later in 0..batch.size {
+    every earlier in 0..later { batch[earlier].name != batch[later].name }
+  }
+}
+
 pub fn version_of(records: Records, key: Str) -> Version { records.get(key)?.version else 0 }
 
 // Who wins a cycle. Each rejection is worth a point of priority, so nobody has to lose forever.
