@@ -22,7 +22,11 @@ pub Change is Bytes { is_saved = true }
 
 pub data NameTaken { name: Text }
 
-pub fn Database.new() -> Database { Database {} }
+pub fn Database.new() -> Database {
+  claim result.could_be_batch(result.batch) and every name: Text { result.rejections_of(name) == 0 }
+
+  Database {}
+}
 
 pub fn Database.open_batch_number(self) -> Size { @batches_committed + 1 }
 
@@ -35,6 +39,10 @@ pub spec fn Database.could_be_batch(self, members: [Transaction]) -> Bool {
     and every member in members { member.past_rejections == @rejections_of(member.name) }
 }
 
+pub spec fn Database.could_join(self, added: [Transaction]) -> Bool {
+  @could_be_batch(added) and every member in added { not has_name(@batch, member.name) }
+}
+
 // Returns those that aren't in the open batch yet, with their past rejections filled in. Sending
 // the same one again does no harm, but a different one can't take its name.
 pub fn Database.newcomers(self, take submitted: List<Transaction>) -> List<Transaction> {
@@ -43,23 +51,20 @@ pub fn Database.newcomers(self, take submitted: List<Transaction>) -> List<Trans
     every sent in old submitted { has_request(@batch, sent) or has_request(result, sent) }
   }
 
-  // Each newcomer was sent, and takes nobody's name.
+  // Each newcomer was sent, takes nobody's name, and is given its own name's count of rejections.
   claim if succeeds {
     every added in result {
-      has_request(old submitted, added) and not has_name(@batch, added.name)
+      has_request(old submitted, added)
+        and not has_name(@batch, added.name)
+        and added.past_rejections == @rejections_of(added.name)
     }
   }
+
+  claim if succeeds and has_distinct_names(old submitted) { @could_join(result) }
 
   claim if fails NameTaken(taken) {
     has_name(@batch, taken.name) and has_name(old submitted, taken.name)
   }
-
-  // Each is given its name's count, whatever it was sent with.
-  claim if succeeds {
-    every added in result { added.past_rejections == @rejections_of(added.name) }
-  }
-
-  claim if succeeds and has_distinct_names(old submitted) { has_distinct_names(result) }
 
   // It's refused just when a different request has the name, so sending one again is always safe.
   claim if @could_be_batch(@batch) {
@@ -125,6 +130,15 @@ pub fn Database.apply(edit self, take change: Change) {
     every name: Text {
       @rejections_of(name) == (old self).rejections_after(order, name)
     }
+  }
+
+  // So the conditions on the open batch, here and in `newcomers`, hold after any history of the
+  // changes that main may save.
+  claim match old change {
+    :submitted(added) => if (old self).could_be_batch(old @batch) and (old self).could_join(added) {
+      @could_be_batch(@batch)
+    }
+    :committed(_) => @could_be_batch(@batch)
   }
 
   match take change {

@@ -9,6 +9,7 @@ import ./report
 import ./rules
 import ./script
 import ./storage { Store }
+import ./transactions { has_request }
 
 // Collects transactions into batches, and commits each batch in an order that saves those it can.
 data Options { command: Command }
@@ -43,6 +44,21 @@ claim before Store.save(store, change) {
   }
 }
 
+// Nor does one add a transaction whose name is taken, or whose count of rejections is wrong.
+claim before Store.save(store, change) {
+  if change is :submitted(added) { store.database.could_join(added) }
+}
+
+// There's no way to write a file that goes around those rules.
+claim never uses files except [
+  files.read,
+  storage.create,
+  storage.read,
+  Store.open,
+  Store.save,
+  Store.save_report,
+]
+
 data BadKey { key: Text }
 data NotCommitted {}
 
@@ -52,6 +68,23 @@ fn init(folder: Path) -> Text {
 }
 
 fn submit(folder: Path, script_path: Path?) -> Text {
+  // A receipt is only given once each request is in the open batch, or has been saved to it.
+  claim if succeeds {
+    last script.Parser.finish returned requests
+      and any Store.open returned opened {
+        every sent in requests {
+          has_request(opened.database.batch, sent)
+            or (last Store.save(_, change) returned _
+              and change is :submitted(added)
+              and has_request(added, sent))
+        }
+      }
+  }
+
+  // A script that's refused saves nothing, and any other is saved in one change, under one lock.
+  claim if fails script.Mistake or fails NameTaken { Store.save never called }
+  claim Store.open.calls.size <= 1 and Store.save.calls.size <= 1
+
   // The script is read first, so that a slow pipe keeps nobody else waiting.
   var parser = script.Parser.new()
   io.reader_or_stdin(script_path).each_line(line => parser.add_line(line))

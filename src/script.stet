@@ -6,7 +6,7 @@
 //       write scene/12 06:00 on the rooftop
 //       delete scene/13
 //     end
-import ./transactions { Transaction, Version, Write }
+import ./transactions { Transaction, Version, Write, has_distinct_names, has_name }
 
 pub table Problem | message: Str {
   not_utf8        | "the line isn't UTF-8"
@@ -34,6 +34,9 @@ pub type Parser {
   opened_on_line: Int = 0,
   line_number: Int = 0,
 }
+  claim has_distinct_names(@finished)
+  claim every transaction in @finished { @names.has(transaction.name) }
+  claim if @open is some(open) { @names.has(open.name) and not has_name(@finished, open.name) }
 
 pub fn Parser.new() -> Parser { Parser {} }
 
@@ -44,6 +47,8 @@ pub fn Parser.add_line(edit self, line: [u8]) {
 
 // A script that stops inside a transaction is refused, since it may have been cut short.
 pub fn Parser.finish(take self) -> List<Transaction> {
+  claim if succeeds { has_distinct_names(result) }
+
   if @open is not none {
     fail Mistake { line_number: @opened_on_line, problem: :no_end }
   }
