@@ -1,21 +1,38 @@
 // Describes a plan: the chosen order, and the reason for each rejection.
-import ./rules { Plan }
+import ./rules { Plan, is_fresh, must_precede }
 import ./transactions { Records, Transaction, version_of }
+import ./wording
 
 // `records` are as they were before the batch.
 pub fn describe(title: Str, records: Records, batch: [Transaction], plan: Plan) -> Text {
+  claim result.bytes
+    == wording.summary(title, batch, plan, passes_first_come(records, batch))
+      + wording.order(batch, plan, passes_first_come(records, batch))
+      + wording.rejections(records, batch, plan)
+
   passes = passes_first_come(records, batch)
   rejected_count = batch.size - plan.order.size
   var text = "{title}: {plan.order.size} accepted, {rejected_count} rejected."
   text.add(" First-come validation would accept {passes.count(has_passed => has_passed)}.\n")
+  add_order(edit text, batch, plan, passes)
+  add_rejections(edit text, records, batch, plan)
+  text
+}
+
+fn add_order(edit text: Text, batch: [Transaction], plan: Plan, passes: [Bool]) {
+  claim text.bytes == (old text).bytes + wording.order(batch, plan, passes)
 
   if not plan.order.is_empty() { text.add("\nOrder:\n") }
   for place, index in plan.order {
     remark = if passes[index] { "" } else { " (first-come would reject it)" }
     text.add("  {place + 1}. {batch[index].name}{remark}\n")
   }
+}
 
-  if rejected_count > 0 { text.add("\nRejected:\n") }
+fn add_rejections(edit text: Text, records: Records, batch: [Transaction], plan: Plan) {
+  claim text.bytes == (old text).bytes + wording.rejections(records, batch, plan)
+
+  if plan.order.size < batch.size { text.add("\nRejected:\n") }
   for index, verdict in plan.verdicts {
     match verdict {
       :accepted(_) => {}
@@ -23,16 +40,29 @@ pub fn describe(title: Str, records: Records, batch: [Transaction], plan: Plan) 
       :cycle(ring) => add_cycle(edit text, batch, ring)
     }
   }
-
-  text
 }
 
 // Which transactions an engine would accept if it validated each one as it arrived.
 fn passes_first_come(records: Records, batch: [Transaction]) -> List<Bool> {
+  claim result.size == batch.size and every index, has_passed in result {
+    has_passed == is_valid_on_arrival(records, batch, result, index)
+  }
+
   var written = Set<Text>(), passes = List<Bool>()
-  for transaction in batch {
+  for index, transaction in batch {
+    invariant passes.size == index
+    invariant every key: Text {
+      written.has(key)
+        == any earlier in 0..index { passes[earlier] and batch[earlier].writes.has(key) }
+    }
+
+    invariant every done, has_passed in passes {
+      has_passed == is_valid_on_arrival(records, batch, passes, done)
+    }
+
     is_valid = transaction.stale_read(records) is none
       and not transaction.reads.any((key, _) => written.has(key))
+    prove is_valid == is_valid_on_arrival(records, batch, passes, index)
     passes.push(is_valid)
     if not is_valid { continue }
     for key, _ in transaction.writes { written.add(key) }
@@ -41,26 +71,56 @@ fn passes_first_come(records: Records, batch: [Transaction]) -> List<Bool> {
   passes
 }
 
+// Its reads are fresh, and no earlier arrival that passed overwrites one.
+spec fn is_valid_on_arrival(
+  records: Records,
+  batch: [Transaction],
+  passes: [Bool],
+  index: Size,
+) -> Bool {
+  index < batch.size
+    and index <= passes.size
+    and is_fresh(records, batch[index])
+    and every earlier in 0..index {
+      not (passes[earlier] and must_precede(batch, index, earlier))
+    }
+}
+
 fn add_stale_read(edit text: Text, records: Records, transaction: Transaction, key: Str) {
+  claim text.bytes == (old text).bytes + wording.stale_read(records, transaction, key)
+
   text.add("  {transaction.name} is stale: it read {key}@{transaction.reads[key]},")
   text.add(" which is now {key}@{version_of(records, key)}\n")
 }
 
 fn add_cycle(edit text: Text, batch: [Transaction], ring: [Size]) {
+  claim text.bytes == (old text).bytes + wording.cycle(batch, ring)
+
+  add_ring(edit text, batch, ring)
+  for at in 0..ring.size { add_link(edit text, batch, ring, at) }
+}
+
+fn add_ring(edit text: Text, batch: [Transaction], ring: [Size]) {
+  claim text.bytes == (old text).bytes + wording.ring_line(batch, ring)
+
   loser = batch[ring[0]].name
   text.add("  {loser} would close a cycle: ")
   for member in ring { text.add("{batch[member].name} -> ") }
   text.add("{loser}\n")
+}
 
-  for at, member in ring {
-    reader = batch[member]
-    writer = batch[ring[(at + 1) % ring.size]]
-    key = reader.read_overwritten_by(writer) else panic("the plan's cycles have been checked")
-    text.add("    {reader.name} ({standing(reader)}) read {key}, which {writer.name} writes\n")
-  }
+fn add_link(edit text: Text, batch: [Transaction], ring: [Size], at: Size) {
+  claim text.bytes == (old text).bytes + wording.link_line(batch, ring, at)
+
+  reader = batch[ring[at]]
+  writer = batch[ring[(at + 1) % ring.size]]
+  key = reader.read_overwritten_by(writer) else panic("the plan's cycles have been checked")
+  text.add("    {reader.name} ({standing(reader)}) read {key}, which {writer.name} writes\n")
 }
 
 fn standing(transaction: Transaction) -> Text {
+  claim result.bytes == wording.standing(transaction)
+
   if transaction.past_rejections == 0 { return "priority {transaction.priority}" }
   rejections = transaction.past_rejections.with_noun("past rejection", "past rejections")
   "priority {transaction.priority} + {rejections}"

@@ -35,3 +35,23 @@ test "leaves out a section that would be empty" {
   expect not report_on([change("ana", "a", "a")]).contains("Rejected:")
   expect not report_on([change("di", "moved", "a")]).contains("Order:")
 }
+
+test "a long cycle is printed whole" {
+  batch = [
+    Transaction { ..change("ana", "a", "e"), past_rejections: 1200 },
+    Transaction { ..change("ben", "b", "a", -1), past_rejections: 2 },
+    change("cy", "c", "b"),
+    change("di", "d", "c"),
+    change("eli", "e", "d"),
+  ]
+
+  expect report_on(batch).cut_text("Rejected:\n").1 == """
+      eli would close a cycle: eli -> ana -> ben -> cy -> di -> eli
+        eli (priority 0) read e, which ana writes
+        ana (priority 0 + 1,200 past rejections) read a, which ben writes
+        ben (priority -1 + 2 past rejections) read b, which cy writes
+        cy (priority 0) read c, which di writes
+        di (priority 0) read d, which eli writes
+
+    """
+}

@@ -44,6 +44,8 @@ pub fn Transaction.standing(self) -> i128 { i128(@priority) + @past_rejections }
 
 // Returns a record that has changed since this transaction read it.
 pub fn Transaction.stale_read(self, records: Records) -> Str? {
+  claim (result is none) == every key, version in @reads { version_of(records, key) == version }
+
   for key, version in @reads {
     if version_of(records, key) != version { return key }
   }
