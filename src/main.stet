@@ -3,7 +3,7 @@
 import cli
 import io
 import system
-import ./database { NameTaken }
+import ./database { Database, NameTaken }
 import ./planner
 import ./report
 import ./rules
@@ -106,6 +106,20 @@ fn preview(folder: Path) -> Text {
 }
 
 fn commit(folder: Path) -> Text {
+  // Before an order is committed, the report on that very plan has been kept.
+  claim before Store.save(saver, change) {
+    last planner.choose returned chosen
+      and change == :committed(chosen.order)
+      and last Store.save_report(_, kept) returned _
+      and kept == report_on(saver.database, chosen)
+  }
+
+  // Unless the batch is empty, it only returns once the commit is saved, and returns that report.
+  claim if succeeds {
+    (any Store.open returned opened { opened.database.batch.is_empty() })
+      or (Store.save returned _ and last Store.save_report(_, kept) returned _ and result == kept)
+  }
+
   store = Store.open(folder)
   state = store.database
   number = state.open_batch_number()
@@ -114,10 +128,14 @@ fn commit(folder: Path) -> Text {
   }
 
   plan = planner.choose(state.records, state.batch)
-  text = report.describe("Batch {number}", state.records, state.batch, plan)
+  text = report_on(state, plan)
   store.save_report(text)
   store.save(:committed(plan.order))
   text
+}
+
+fn report_on(state: Database, plan: rules.Plan) -> Text {
+  report.describe("Batch {state.open_batch_number()}", state.records, state.batch, plan)
 }
 
 fn show(folder: Path, keys: [Text]) -> Text {
@@ -136,6 +154,8 @@ fn show(folder: Path, keys: [Text]) -> Text {
 }
 
 fn run(command: Command) -> Text {
+  claim if command is not :submit(_, _) | :commit(_) { Store.save never called }
+
   match command {
     :init(folder) => init(folder.path())
     :submit(folder, options) => submit(folder.path(), options.script?.path())
@@ -156,6 +176,10 @@ fn stop(exit_code: u8, message: Str) -> u8 {
 }
 
 fn main() -> u8 {
+  // Nothing is confirmed early. Apart from help, it only prints what a finished command returned.
+  claim before io.write_stdout(printed) { last run returned text and printed == text.bytes }
+  claim never uses Stdout except [io.write_stdout, cli.read, cli.report]
+
   options = cli.read<Options>("reorder") catch e { return cli.report(e) }
   output = run(options.command) catch e {
     return match e {
