@@ -1,7 +1,10 @@
 // These tests run the real main on a simulated machine.
+import random { Rng }
 import server/scenarios {
   CommandResult, check_all_or_nothing, check_concurrent, run_command, start_command,
 }
+import ./histories { Step }
+import ./model { Model }
 
 const scripts: [(Str, [u8])] = [
   ("ana", "transaction ana\nread a@0\nwrite b by ana\nend\n"),
@@ -182,6 +185,82 @@ test "each failure has its message and exit code" with scenarios {
 
     scenarios.write_file("db/head", "scribble")
     expect run_command("show db") == failure(2, "the database's file head is damaged or missing")
+  })
+}
+
+// Takes the step in both the program and the model. `reports` has what each commit printed.
+fn take_step(edit rng: Rng, edit model: Model, edit reports: List<Text>, step: Step) {
+  number = model.past.size + 1
+  match step {
+    :submit(requests) => {
+      receipts = requests.map(request => "{request.name} is in batch {number}.\n")
+      expected = match model.submit(requests) {
+        some(name) => failure(1, "the open batch has a different transaction named {name}")
+        none => CommandResult { stdout: receipts.join("") }
+      }
+
+      text = histories.script_text(edit rng, requests)
+      expect run_command("submit db", input: text) == expected
+    }
+    :submit_cut_short(requests) => {
+      text = histories.script_text(edit rng, requests) + "transaction cut"
+      expect run_command("submit db", input: text)
+        == failure(1, "line {text.lines().size}: this transaction has no `end`")
+    }
+    :preview =>
+      model.expect_report("Batch {number}, if it's committed now", output_of("preview db"))
+    :commit if model.open.is_empty() => {
+      expect output_of("commit db") == "Batch {number} is empty, so there's nothing to commit.\n"
+    }
+    :commit => {
+      printed = output_of("commit db")
+      model.expect_report("Batch {number}", printed)
+      model.commit()
+      reports.push(printed)
+    }
+    :init => { expect output_of("init db") == "The database is ready.\n" }
+    :power_cut => scenarios.power_loss()
+  }
+}
+
+fn listing(model: Model, keys: [Text]) -> Text {
+  lines = keys.map(key => match model.record(key) {
+    some((version, value)) => "{key}@{version} {value}\n"
+    none => "{key}@0\n"
+  })
+
+  lines.join("")
+}
+
+// Returns all that its commits printed.
+fn follow_history(seed: u32, step_count: Size) -> Text {
+  var rng = random.new(seed), model = Model.new(), reports = List<Text>()
+  for _ in 0..step_count {
+    step = histories.next_step(edit rng, model)
+    take_step(edit rng, edit model, edit reports, step)
+    existing = histories.keys.filter(key => model.record(key) is not none)
+    expect output_of("show db") == listing(model, existing.sorted())
+  }
+
+  take_step(edit rng, edit model, edit reports, :commit)
+  expect output_of("show db {histories.keys.join(" ")}") == listing(model, histories.keys)
+  for at, printed in reports { expect output_of("report db {at + 1}") == printed }
+  reports.join("")
+}
+
+test "the commands match the model through a drawn history" (seed: u32) with scenarios {
+  with_database(() => { _ = follow_history(seed, 50) })
+}
+
+// This also shows that the draws aren't so tame that the model has nothing to catch.
+test "a long history matches too, and has long cycles, stale reads and retries" with scenarios {
+  with_database(() => {
+    printed = follow_history(each(1, 2, 3), 500)
+    expect printed.lines().any(line => line.count(" -> ") >= 5)
+    expect printed.lines().any(line => line.contains("is stale") and line.ends_with("@0"))
+    for part in ["Batch 50", "+ 2 past rejections", "(first-come would reject it)"] {
+      expect printed.contains(part)
+    }
   })
 }
 
