@@ -3,6 +3,7 @@ import random { Rng }
 import server/scenarios {
   CommandResult, check_all_or_nothing, check_concurrent, run_command, start_command,
 }
+import tasks
 import ./histories { Step }
 import ./model { Model }
 
@@ -330,4 +331,29 @@ test "two commands at once act as if one ran after the other" (
   second: Concurrent,
 ) with scenarios {
   with_open_cycle(() => check_concurrent(first.arguments, second.arguments, reads: views))
+}
+
+test "a command that runs while the log is being replaced acts as if it took turns" with scenarios {
+  other = each(Concurrent.all).arguments
+  (first, second) = each((other, "commit db"), ("commit db", other))
+  with_open_cycle(() => {
+    _ = output_of("submit db cy")
+    check_concurrent(first, second, reads: views)
+  })
+}
+
+// A slow `init` mustn't put an empty database over one that someone else has made and used since.
+test "directors who each init, submit and commit at once lose nothing" with scenarios {
+  scenarios.run(main, autostart: false, () => {
+    receipts = simulate(only: [], () => tasks.map(["ana", "ben", "cy"], name => {
+      _ = output_of("init db")
+      receipt = output_of("submit db", "transaction {name}\nwrite {name} done\nend")
+      _ = output_of("commit db")
+      receipt
+    }))
+
+    // Each record's version is the batch that its receipt named.
+    expect output_of("show db")
+      == receipts.join("").replace(" is in batch ", "@").replace(".\n", " done\n")
+  })
 }
