@@ -189,6 +189,19 @@ test "each failure has its message and exit code" with scenarios {
   })
 }
 
+test "a change that the disk refuses gets no receipt, and can be sent again" with scenarios {
+  with_database(() => {
+    scenarios.set_disk_fault(:full)
+    outcome = run_command("submit db ana")
+    expect outcome.exit_code == 2 and outcome.stdout == ""
+    expect outcome.stderr.ends_with(", so the change may or may not have been saved\n")
+
+    scenarios.set_disk_fault(:ok)
+    expect output_of("submit db ana") == "ana is in batch 1.\n"
+    expect output_of("commit db").starts_with("Batch 1: 1 accepted, 0 rejected.")
+  })
+}
+
 // Takes the step in both the program and the model. `reports` has what each commit printed.
 fn take_step(edit rng: Rng, edit model: Model, edit reports: List<Text>, step: Step) {
   number = model.past.size + 1

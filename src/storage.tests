@@ -78,10 +78,33 @@ test "a file with a changed byte, or that's cut short or missing, is reported as
   expect Store.open("db") fails Fault.damaged(file) and file == name
 }
 
-test "`create` doesn't hide a lost head" {
+test "`create` doesn't hide a lost head, whichever log is in use" {
   fill()
+  if each(false, true) { io.rename("db/log.1", "db/log.0") }
   io.remove("db/head")
   expect create("db") fails Fault.damaged("head")
+}
+
+// The other log may be all that's left to recover from.
+test "a damaged database is left as it is" {
+  fill()
+  io.rename("db/log.1", "db/log.0")
+  expect Store.open("db") fails Fault.damaged("log.1")
+  expect io.list_names("db") == ["head", "log.0"]
+}
+
+test "a report only counts once its batch is committed, and is then missed if it's lost" {
+  create("db")
+  save(:submitted([change("ana", "", "a")]))
+  Store.open("db").save_report("from a commit that crashed")
+  expect read_report("db", 1) is none and read_report("db", none) is none
+
+  Store.open("db").save_report("from the next try")
+  save(:committed([0]))
+  expect read_report("db", 1) == "from the next try"
+
+  io.remove("db/reports/1")
+  expect read_report("db", 1) fails Fault.damaged("reports/1")
 }
 
 test "a full disk leaves the database as it was" {
