@@ -34,6 +34,21 @@ test "reads every kind of line" {
   expect parse("").is_empty()
 }
 
+test "blanks at the end of a line are dropped, and a comment may have control characters" {
+  expect parse("# \u{1b}[2J\ntransaction a \nwrite k v\tw \t\nend ")
+    == [Transaction { name: "a", writes: Map.of_pairs([("k", :set("v\tw"))]) }]
+}
+
+test is_key {
+  "scene/12" => true
+  "café"     => true
+  ""         => false
+  "a@1"      => false
+  "a b"      => false
+  "a\tb"     => false
+  "a\nb"     => false
+}
+
 fn expect_mistake(script: [u8], line_number: Int, problem: Problem) {
   expect parse(script) fails Mistake(mistake) and mistake == Mistake { line_number, problem }
 }
