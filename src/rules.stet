@@ -87,7 +87,7 @@ pub spec fn is_sound(records: Records, batch: [Transaction], plan: Plan) -> Bool
 // The check. It makes no search, since a plan carries the evidence for each rejection.
 
 pub fn check(records: Records, batch: [Transaction], plan: Plan) -> Bool {
-  claim if result { is_sound(records, batch, plan) }
+  claim result == is_sound(records, batch, plan)
 
   if not check_places(batch, plan) or not check_reads(records, batch, plan.order) { return false }
   for index, verdict in plan.verdicts {
@@ -121,12 +121,16 @@ fn check_places(batch: [Transaction], plan: Plan) -> Bool {
 }
 
 fn check_reads(records: Records, batch: [Transaction], order: [Size]) -> Bool {
-  claim if result { keeps_reads_true(records, batch, order) }
+  claim result == keeps_reads_true(records, batch, order)
 
   var written = Set<Text>()
   for place, index in order {
     invariant every earlier in 0..place {
       every key, _ in batch[order[earlier]].writes { written.has(key) }
+    }
+
+    invariant every key in written {
+      any earlier in 0..place { batch[order[earlier]].writes.has(key) }
     }
 
     transaction = batch[index]
@@ -142,7 +146,7 @@ fn check_reads(records: Records, batch: [Transaction], order: [Size]) -> Bool {
 
 fn check_ring(batch: [Transaction], plan: Plan, loser: Size, ring: [Size]) -> Bool {
   proved require is_complete(batch, plan)
-  claim if result { is_lost_cycle(batch, plan.order, loser, ring) }
+  claim result == is_lost_cycle(batch, plan.order, loser, ring)
 
   if ring.first() != loser { return false }
   for at in 1..ring.size {
