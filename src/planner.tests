@@ -93,3 +93,18 @@ test "matches the model on random batches" (seed: u32) {
 
   expect choose(records, batch).order == model_plan(batch)
 }
+
+// These are too large for the model, so the check is the judge. With about one link for each
+// transaction, cycles are long and cross each other.
+test "finds a plan that passes the check for a large, sparse batch" (seed: u32) {
+  var rng = random.new(seed), batch = List<Transaction>()
+  key_count = rng.between(150, 600)
+  for _ in 0..300 {
+    var transaction = Transaction { name: "", priority: rng.below(3) }
+    for _ in 0..rng.between(1, 2) { transaction.reads["k{rng.below(key_count)}"] = 0 }
+    for _ in 0..rng.between(1, 2) { transaction.writes["k{rng.below(key_count)}"] = :delete }
+    batch.push(transaction)
+  }
+
+  expect rules.check(Map(), batch, propose(Map(), batch))
+}

@@ -17,6 +17,14 @@ try_batch chain 't(i, "read k" (i + 1) "@0\nwrite k" i " v")' '100000 accepted, 
 test "$("$PROGRAM" show chain | wc -l)" -eq 100000
 
 try_batch ring 't(i, "read k" i "@0\nwrite k" ((i + 1) % n) " v")' '99999 accepted, 1 rejected'
+awk -v n=100000 'BEGIN {
+  printf "Rejected:\n  %d would close a cycle: ", n - 1
+  for (i = n - 1; i >= 0; i--) printf "%d -> ", i
+  print n - 1
+  for (i = n - 1; i >= 0; i--)
+    printf "    %d (priority 0) read k%d, which %d writes\n", i, i, (i + n - 1) % n
+}' > whole-ring
+sed -n '/^Rejected:/,$p' out | cmp whole-ring -
 
 try_batch busy-record 't(i, i % 2 ? "read k@0" : "write k v")' '100000 accepted, 0 rejected'
 
