@@ -3,7 +3,7 @@
 import cli
 import io
 import system
-import ./database { Database, NameTaken }
+import ./database { NameTaken }
 import ./planner
 import ./report
 import ./rules
@@ -111,7 +111,12 @@ fn commit(folder: Path) -> Text {
     last planner.choose returned chosen
       and change == :committed(chosen.order)
       and last Store.save_report(_, kept) returned _
-      and kept == report_on(saver.database, chosen)
+      and kept == report.describe(
+        "Batch {saver.database.batches_committed + 1}",
+        saver.database.records,
+        saver.database.batch,
+        chosen,
+      )
   }
 
   // Unless the batch is empty, it only returns once the commit is saved, and returns that report.
@@ -128,14 +133,10 @@ fn commit(folder: Path) -> Text {
   }
 
   plan = planner.choose(state.records, state.batch)
-  text = report_on(state, plan)
+  text = report.describe("Batch {number}", state.records, state.batch, plan)
   store.save_report(text)
   store.save(:committed(plan.order))
   text
-}
-
-fn report_on(state: Database, plan: rules.Plan) -> Text {
-  report.describe("Batch {state.open_batch_number()}", state.records, state.batch, plan)
 }
 
 fn show(folder: Path, keys: [Text]) -> Text {
