@@ -63,23 +63,42 @@ the records afresh and submit under the same name.
 ## What's proved, checked and tested
 
 **Checked on every commit.** The search that makes a plan is only tested, so each plan is checked
-before anything is saved. It's proved that no commit skips the check, and that a plan which passes it
-keeps these rules (src/rules.stet and src/guarantees.stet):
+before anything is saved. It's proved that no commit skips the check, and that a plan passes it just
+when it keeps these rules (src/rules.stet and src/guarantees.stet):
 - Every accepted transaction's reads are still true at its place in the chosen order.
 - A batch with no stale reads and no cycles loses nobody.
 - No transaction rejected for a cycle could be added back, in any order. Its cycle is real, and the
   others in it are all accepted and all outrank it.
 - Each transaction gets one verdict, and one that's rejected as stale did read a stale version.
 
-**Proved** of the state in memory (src/database.stet): a commit leaves each record just as running
-the accepted transactions in order would, and a submission changes nothing but the open batch.
+**Proved** (src/database.stet, src/report.stet and src/main.stet):
+- `submit` only succeeds if each transaction was handed over to be saved, or is in the open batch
+  already with the same priority, reads and writes. A refused script saves nothing. No two in a batch
+  share a name, and a name is refused just when a different transaction has it.
+- A commit leaves each record just as running the accepted transactions in order would, and a
+  submission changes nothing but the open batch. No other command saves either kind of change.
+- A commit adds one to each rejected name's count of past rejections, clears each accepted name's,
+  and leaves the rest alone. A transaction joins a batch with just its name's count.
+- A report gives the whole of its plan (src/wording.stet): each place in the order, each rejection,
+  and each member of each cycle, with a record that it read and the next one writes. What it says of
+  first-come validation is right too.
+- What `commit` keeps and prints is the report on the very plan that it commits. No command prints
+  its result until its save has returned.
+
+These proofs are about commands that don't panic. They start from a script that has been read and a
+database that has been loaded, and stop where a change or a report is handed to src/storage.stet.
 
 **Only tested:**
-- That the search always finds a plan that passes. It's compared with a slow model.
+- That the search always finds a plan that passes, and that its order is the one in NOTES.md. It's
+  compared with a slow model. If it ever found none, `commit` would panic and save nothing.
 - That what's confirmed survives, and that nothing is half saved, when a kill, a power cut or a disk
   error is simulated at each file operation. Also that damaged files are reported, and that commands
   which run at once act as if they took turns.
-- Reading scripts, counting past rejections, and what's printed.
+- Reading scripts, that a script's transactions arrive in its order, the wording of receipts and
+  errors, and what `preview`, `report` and `show` print.
+- That the parts work together. Drawn histories of many batches, with retries, repeats, deletes, stale
+  reads, long cycles and power cuts, go through the commands and through a model that shares no code
+  with them (src/model.tests). The model reads each printed cycle back, and checks that it's real.
 
 ## Size
 
