@@ -74,7 +74,7 @@ when it keeps these rules (src/rules.stet and src/guarantees.stet):
 **Proved** (src/database.stet, src/report.stet and src/main.stet):
 - `submit` only succeeds if each transaction was handed over to be saved, or is in the open batch
   already with the same priority, reads and writes. A refused script saves nothing. No two in a batch
-  share a name, and a name is refused just when a different transaction has it.
+  share a name, and the open batch turns a transaction away just when a different one has its name.
 - A commit leaves each record just as running the accepted transactions in order would, and a
   submission changes nothing but the open batch. No other command saves either kind of change.
 - A commit adds one to each rejected name's count of past rejections, clears each accepted name's,
@@ -82,8 +82,8 @@ when it keeps these rules (src/rules.stet and src/guarantees.stet):
 - A report gives the whole of its plan (src/wording.stet): each place in the order, each rejection,
   and each member of each cycle, with a record that it read and the next one writes. What it says of
   first-come validation is right too.
-- What `commit` keeps and prints is the report on the very plan that it commits. No command prints
-  its result until its save has returned.
+- What `commit` keeps and prints is the report on the very plan that it commits. Neither it nor
+  `submit` prints its result until its save has returned.
 
 These proofs are about commands that don't panic. They start from a script that has been read and a
 database that has been loaded, and stop where a change or a report is handed to src/storage.stet.

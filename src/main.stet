@@ -156,6 +156,8 @@ fn show(folder: Path, keys: [Text]) -> Text {
 
 fn run(command: Command) -> Text {
   claim if command is not :submit(_, _) | :commit(_) { Store.save never called }
+  claim if succeeds and command is :submit(_, _) { last submit returned text and result == text }
+  claim if succeeds and command is :commit(_) { last commit returned text and result == text }
 
   match command {
     :init(folder) => init(folder.path())
