@@ -59,6 +59,10 @@ claim never uses files except [
   Store.save_report,
 ]
 
+// Every command waits its turn. Holders of a shared lock can overlap without end, and so keep out
+// whoever wants to save a change.
+claim before io.lock(_, _, is_shared) { not is_shared }
+
 data BadKey { key: Text }
 data NotCommitted {}
 
