@@ -35,15 +35,19 @@ pub fn create(folder: Path) {
   }
 }
 
+// Others only wait while the files are read, and not for the replay, which takes far longer.
 pub fn read(folder: Path) -> Database {
-  _lock = lock(folder, shared: true)
-  replay(folder, read_head(folder))
+  held = lock(folder)
+  head = read_head(folder)
+  log = read_log(folder, head)
+  _ = take held
+  replay(head, log)
 }
 
 pub fn Store.open(folder: Path) -> Store {
-  held = lock(folder, shared: false)
+  held = lock(folder)
   head = read_head(folder)
-  state = replay(folder, head)
+  state = replay(head, read_log(folder, head))
   remove_unused_log(folder, head)  // A crash may have left one.
   Store { folder, lock: held, head, database: state }
 }
@@ -109,10 +113,8 @@ fn start_other_log(folder: Path, head: Head, snapshot: [u8]) {
 
 fn remove_unused_log(folder: Path, head: Head) { io.remove(log_path(folder, 1 - head.log)) }
 
-fn lock(folder: Path, shared: Bool) -> io.Lock {
-  io.lock("{folder}/", shared: shared) catch io.Error { reason: :missing, .. } {
-    fail Fault.no_database
-  }
+fn lock(folder: Path) -> io.Lock {
+  io.lock("{folder}/") catch io.Error { reason: :missing, .. } { fail Fault.no_database }
 }
 
 fn read_head(folder: Path) -> Head {
@@ -129,12 +131,19 @@ fn read_head(folder: Path) -> Head {
   bytes.try_decode<Head>(contents) else fail Fault.damaged("head")
 }
 
-fn replay(folder: Path, head: Head) -> Database {
-  if head.size == 0 { return Database.new() }
+// Returns as much of the log as counts.
+fn read_log(folder: Path, head: Head) -> List<u8> {
+  if head.size == 0 { return [] }
 
   damage = Fault.damaged("log.{head.log}")
   file = io.open(log_path(folder, head.log)) catch io.Error { reason: :missing, .. } { fail damage }
-  log = file.read_exact(0, head.size) else fail damage
+  file.read_exact(0, head.size) else fail damage
+}
+
+fn replay(head: Head, log: [u8]) -> Database {
+  if head.size == 0 { return Database.new() }
+
+  damage = Fault.damaged("log.{head.log}")
   if crc.crc32c(0, log) != head.checksum { fail damage }
 
   var at = 0
