@@ -140,6 +140,18 @@ test "a script that's refused adds none of its transactions" with scenarios {
   })
 }
 
+test "a step or a transaction isn't lost to a comment that ends in a lone CR" with scenarios {
+  (script, line_number) = each<(Str, Int)>(
+    ("# For tomorrow\rtransaction ana\rwrite a v\rend\r", 1),
+    ("transaction ana\n# Only if it's free\rread a@0\nwrite a v\nend\n", 2),
+  )
+
+  with_database(() => {
+    expect run_command("submit db", input: script)
+      == failure(1, "line {line_number}: a line has to end with LF or CR LF")
+  })
+}
+
 fn script_for_ana(priority: Int, steps: Str) -> Text {
   "transaction ana priority {priority}\n{steps.replace(", ", "\n")}\nend"
 }
