@@ -39,6 +39,22 @@ test "blanks at the end of a line are dropped, and a comment may have control ch
     == [Transaction { name: "a", writes: Map.of_pairs([("k", :set("v\tw"))]) }]
 }
 
+// These are all the ways that Unicode has to end a line, and an editor may show any of them as one.
+test "however a line or a comment ends, the script is read whole or refused" {
+  ending = each("\n", "\r\n", "\r", "\u{b}", "\u{c}", "\u{85}", "\u{2028}", "\u{2029}")
+  comment = each("", "\n#", "\n  # Ask first.")
+  lines = sample.lines()
+  at = each(1..lines.size)
+  script = "{lines[..at].join("\n")}{comment}{ending}{lines[at..].join("\n")}"
+
+  transactions = parse(script) catch Mistake(_) {
+    expect ending is not "\n" | "\r\n"
+    return
+  }
+
+  expect transactions == parse(sample)
+}
+
 test is_key {
   "scene/12" => true
   "café"     => true
