@@ -34,6 +34,8 @@
 - A read of version 0 is true whenever the record is missing, even if it has existed in between.
 - Keys are compared byte by byte, and have no @. A value can't be empty, and loses the blanks around
   it. Scripts are UTF-8, with no control characters but tabs outside comments.
+- A line ends with LF or CR LF. Any other line break between two pieces of text is refused, even in a
+  comment.
 - A rejection shows one stale read or one cycle, which may not be the only one or the shortest.
 - If the disk fails while a change is being saved, all or none of it may be there. `preview` and
   `report` show which.

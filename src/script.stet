@@ -10,6 +10,7 @@ import ./transactions { Transaction, Version, Write, has_distinct_names, has_nam
 
 pub table Problem | message: Str {
   not_utf8        | "the line isn't UTF-8"
+  bad_line_ending | "a line has to end with LF or CR LF"
   unprintable     | "the line has a control character"
   no_transaction  | "expected `transaction NAME` or `transaction NAME priority NUMBER`"
   bad_priority    | "a priority has to be a whole number that fits in 64 bits"
@@ -63,6 +64,7 @@ pub fn is_key(text: Str) -> Bool {
 
 fn Parser.read_line(edit self, bytes: [u8]) {
   line = (bytes.utf8() else fail Problem.not_utf8).trim()
+  if line.chars.any(c => is_other_line_ending(c)) { fail Problem.bad_line_ending }
   if line.is_empty() or line.starts_with("#") { return }
   if line.chars.any(c => c != '\t' and c.is_unsafe_to_print()) { fail Problem.unprintable }
 
@@ -76,6 +78,11 @@ fn Parser.read_line(edit self, bytes: [u8]) {
     @open = transaction
     @opened_on_line = @line_number
   }
+}
+
+// An editor may show what follows one of these as a new line, so a comment mustn't swallow it.
+fn is_other_line_ending(c: Char) -> Bool {
+  c is '\r' | '\u{b}' | '\u{c}' | '\u{85}' | '\u{2028}' | '\u{2029}'
 }
 
 fn parse_heading(line: Str) -> Transaction {
