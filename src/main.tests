@@ -201,6 +201,15 @@ test "each failure has its message and exit code" with scenarios {
   })
 }
 
+test "`init` doesn't start again on top of reports that a commit would replace" with scenarios {
+  files: [(Str, [u8])] = [("db/reports/1", "Day 1: two scenes were shot.")]
+  scenarios.run(main, autostart: false, files: files, () => {
+    for command in ["show db", "init db"] {
+      expect run_command(command) == failure(2, "the database's file head is damaged or missing")
+    }
+  })
+}
+
 test "a change that the disk refuses gets no receipt, and can be sent again" with scenarios {
   with_database(() => {
     scenarios.set_disk_fault(:full)
