@@ -85,6 +85,26 @@ test "`create` doesn't hide a lost head, whichever log is in use" {
   expect create("db") fails Fault.damaged("head")
 }
 
+// The names come from a database's own folder, so this covers any file that's added later.
+test "whichever of a database's files is all that's left, `create` won't start again" {
+  create("db")
+  var names = Set<Text>()
+  for _ in 0..3 {
+    save(:submitted([change("ana", "", "a")]))
+    names.extend(io.list_names("db"))
+    Store.open("db").save_report("ana was accepted")
+    save(:committed([0]))
+    names.extend(io.list_names("db"))
+  }
+
+  expect names.has("log.0") and names.has("log.1") and names.has("reports")
+  name = each(names.keys())
+  io.make_folders("remains")
+  io.save("remains/{name}", "all that's left")
+  expect create("remains") fails Fault.damaged("head")
+  expect io.list_names("remains") == [name]
+}
+
 // The other log may be all that's left to recover from.
 test "a damaged database is left as it is" {
   fill()
