@@ -123,8 +123,10 @@ fn read_head(folder: Path) -> Head {
   io.sync(folder)
 
   sealed = io.read("{folder}/head") catch io.Error { reason: :missing, .. } {
-    has_log = io.exists(log_path(folder, 0)) or io.exists(log_path(folder, 1))
-    fail if has_log { Fault.damaged("head") } else { Fault.no_database }
+    has_remains = io.exists(log_path(folder, 0))
+      or io.exists(log_path(folder, 1))
+      or io.exists("{folder}/reports")
+    fail if has_remains { Fault.damaged("head") } else { Fault.no_database }
   }
 
   contents = unseal(sealed) else fail Fault.damaged("head")
