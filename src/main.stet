@@ -59,6 +59,10 @@ claim never uses files except [
   Store.save_report,
 ]
 
+// No folder is made, and no file is replaced, in the quick way that a power cut could undo.
+claim before io.make_folders(_, is_durable) { is_durable }
+claim before io.save(_, _, is_durable) { is_durable }
+
 // Every command waits its turn. Holders of a shared lock can overlap without end, and so keep out
 // whoever wants to save a change.
 claim before io.lock(_, _, is_shared) { not is_shared }
