@@ -89,6 +89,13 @@ fn submit(folder: Path, script_path: Path?) -> Text {
       }
   }
 
+  // It never commits, and adds nothing that wasn't in the script.
+  claim before Store.save(_, change) {
+    last script.Parser.finish returned requests
+      and change is :submitted(added)
+      and every member in added { has_request(requests, member) }
+  }
+
   // A script that's refused saves nothing, and any other is saved in one change, under one lock.
   claim if fails script.Mistake or fails NameTaken { Store.save never called }
   claim Store.open.calls.size <= 1 and Store.save.calls.size <= 1
