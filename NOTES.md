@@ -1,6 +1,18 @@
 # Notes
 
 ## Open questions about the spec
+- **What should happen to a batch that's too large to explain?** Here every cycle is printed whole and
+  nothing can be withdrawn, so such a batch would stop the database for good (see Size in README.md).
+  The choices are to shorten long cycles, to limit a batch's size, or to add a way to withdraw.
+- **Is a no-break space a blank?** Here only spaces and tabs are, so any other space is part of a name
+  or a key. If `delete scene/13` is pasted with one after it, it's accepted and deletes nothing.
+  Refusing them would catch that, but put any record that already has such a key out of reach.
+- **Should an older head be refused?** Here it's believed, so putting one back undoes the later
+  batches with no warning, and the next changes overwrite them. Later reports could give it away, but
+  a backup that's restored over the folder has those too.
+- **Will directors use separate accounts or machines?** Here each new log or report gets its maker's
+  default permissions, so a `chmod` on the log doesn't last. Protect the folder instead, and to share
+  it, use a umask that lets the group write. The lock is only sure to work on one machine.
 - **How do priority and past rejections combine?** Here they're added, so that a transaction which
   keeps losing wins in the end. If priority came first, a low one could lose forever.
 - **What makes a retry the same transaction?** Here it's the name. Every rejection counts, for a

@@ -38,9 +38,10 @@ The second commit prints:
 | `report DATABASE [BATCH]` | Prints the outcome of that batch again, or of the latest |
 | `show DATABASE [KEYS...]` | Prints those records, or all of them, as `KEY@VERSION VALUE` |
 
-Commands may run at the same time. The exit code is 0 for success, even if a commit rejects someone,
-1 for a request that's refused, 2 for a wrong command line or a problem with a file, and 3 if the
-command was carried out but its output was lost.
+Commands may run at the same time on one machine. On a network share, the lock may not keep out
+other machines. The exit code is 0 for success, even if a commit rejects someone, 1 for a request
+that's refused, 2 for a wrong command line or a problem with a file, and 3 if the command was carried
+out but its output was lost.
 
 ## Scripts
 
@@ -76,7 +77,8 @@ when it keeps these rules (src/rules.stet and src/guarantees.stet):
   already with the same priority, reads and writes. A refused script saves nothing. No two in a batch
   share a name, and the open batch turns a transaction away just when a different one has its name.
 - A commit leaves each record just as running the accepted transactions in order would, and a
-  submission changes nothing but the open batch. No other command saves either kind of change.
+  submission only adds its script's transactions to the open batch. No other command saves either
+  kind of change.
 - A commit adds one to each rejected name's count of past rejections, clears each accepted name's,
   and leaves the rest alone. A transaction joins a batch with just its name's count.
 - A report gives the whole of its plan (src/wording.stet): each place in the order, each rejection,
@@ -92,8 +94,12 @@ database that has been loaded, and stop where a change or a report is handed to 
 - That the search always finds a plan that passes, and that its order is the one in NOTES.md. It's
   compared with a slow model. If it ever found none, `commit` would panic and save nothing.
 - That what's confirmed survives, and that nothing is half saved, when a kill, a power cut or a disk
-  error is simulated at each file operation. Also that damaged files are reported, and that commands
-  which run at once act as if they took turns.
+  error is simulated at each file operation. Claims only rule out asking for an unsynced folder or
+  whole file.
+- That a file which is changed, cut short or missing is reported. One that's swapped for another
+  intact one, such as an older head, isn't always noticed.
+- That commands which run at once act as if they took turns, and that readers don't keep a change
+  waiting. A claim only rules out shared locks.
 - Reading scripts, that a script's transactions arrive in its order, the wording of receipts and
   errors, and what `preview`, `report` and `show` print.
 - That the parts work together. Drawn histories of many batches, with retries, repeats, deletes, stale
@@ -104,5 +110,10 @@ database that has been loaded, and stop where a change or a report is handed to 
 
 Each command reads the whole database into memory, which takes about 2 seconds and 900 MB for two
 million records. Planning is close to linear for a batch with no cycles: a million transactions commit
-in 7 seconds. It can be quadratic where cycles tie most of a batch together. The worst batch that was
-tried took 0.3 seconds for 10,000 transactions, and 52 seconds for 100,000.
+in 7 seconds. It can be quadratic where cycles tie most of a batch together, and other commands wait
+for a commit. Tangled batches took 0.3 seconds for 10,000 transactions, and 52 seconds for 100,000.
+Two transactions of 40,000 records each, in the cycles of 40,000 others, took 17 seconds.
+
+A report can be quadratic too, since every rejection's cycle is printed whole. With 5,000 transactions
+that each lose to a chain of 5,000 others, it's 1.5 GB, and takes 10 seconds and 3 GB of memory. A
+batch whose report doesn't fit in memory can't be committed, and nothing can be withdrawn from it.
