@@ -94,12 +94,12 @@ database that has been loaded, and stop where a change or a report is handed to 
 - That the search always finds a plan that passes, and that its order is the one in NOTES.md. It's
   compared with a slow model. If it ever found none, `commit` would panic and save nothing.
 - That what's confirmed survives, and that nothing is half saved, when a kill, a power cut or a disk
-  error is simulated at each file operation. Claims only rule out asking for an unsynced folder or
-  whole file.
+  error is simulated at each file operation. All that's proved here is that making a folder or
+  replacing a file never skips its sync.
 - That a file which is changed, cut short or missing is reported. One that's swapped for another
   intact one, such as an older head, isn't always noticed.
 - That commands which run at once act as if they took turns, and that readers don't keep a change
-  waiting. A claim only rules out shared locks.
+  waiting. All that's proved here is that no lock is shared.
 - Reading scripts, that a script's transactions arrive in its order, the wording of receipts and
   errors, and what `preview`, `report` and `show` print.
 - That the parts work together. Drawn histories of many batches, with retries, repeats, deletes, stale
