@@ -57,6 +57,37 @@ test "the README's example prints what it says" with scenarios {
   })
 }
 
+// This was written by a build that allowed odd spaces, so it has some in keys and in a name.
+const old_database: [(Str, [u8])] = embed "../test/old-database/"
+
+fn with_old_database(scene: fn()) {
+  scenarios.run(main, autostart: false, files: scripts, () => {
+    for (name, contents) in old_database { scenarios.write_file("db/{name}", contents) }
+    scene()
+  })
+}
+
+test "a database from an earlier build opens, with its reports and its open batch" with scenarios {
+  with_old_database(() => {
+    expect output_of("show db")
+      == "scene/12@1 09:00 on the rooftop\nscene/12\u{a0}07:00@2 on the rooftop\n"
+    expect output_of("report db 1").starts_with("Batch 1: 1 accepted, 0 rejected.")
+    expect output_of("report db 2").starts_with("Batch 2: 1 accepted, 1 rejected.")
+    expect output_of("commit db") == """
+      Batch 3: 1 accepted, 1 rejected. First-come validation would accept 1.
+
+      Order:
+        1. ben
+
+      Rejected:
+        cy\u{a0} would close a cycle: cy\u{a0} -> ben -> cy\u{a0}
+          cy\u{a0} (priority 0) read cast/mara, which ben writes
+          ben (priority 0 + 1 past rejection) read scene/12, which cy\u{a0} writes
+
+      """
+  })
+}
+
 test "a submitted transaction joins the open batch, and changes no record yet" with scenarios {
   with_database(() => {
     expect output_of("submit db ana") == "ana is in batch 1.\n"
