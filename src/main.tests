@@ -183,6 +183,21 @@ test "a step or a transaction isn't lost to a comment that ends in a lone CR" wi
   })
 }
 
+fn odd_space(line_number: Int, code: Str) -> CommandResult {
+  failure(1, "line {line_number}: a name or a key can't have the odd space {code}")
+}
+
+test "a no-break space that's pasted after a key doesn't make it another key" with scenarios {
+  step = each("delete scene/12\u{a0}", "write scene/12\u{a0}07:00 on the rooftop")
+  with_database(() => {
+    _ = output_of("submit db", "transaction setup\nwrite scene/12 09:00\nend")
+    _ = output_of("commit db")
+    expect run_command("submit db", input: "transaction di\nend\ntransaction eli\n{step}\nend")
+      == odd_space(4, "U+00A0")
+    expect output_of("commit db") == "Batch 2 is empty, so there's nothing to commit.\n"
+  })
+}
+
 fn script_for_ana(priority: Int, steps: Str) -> Text {
   "transaction ana priority {priority}\n{steps.replace(", ", "\n")}\nend"
 }
