@@ -198,6 +198,48 @@ test "a no-break space that's pasted after a key doesn't make it another key" wi
   })
 }
 
+// Unicode's white space beyond ASCII, and then the three that have no width. Line breaks are left
+// out, since they have a refusal of their own.
+const odd_codes = """
+  00A0 1680 2000 2001 2002 2003 2004 2005 2006 2007 2008 2009 200A 202F 205F 3000
+  200B 2060 FEFF
+  """
+
+fn character(code: Str) -> Char {
+  Char.of(u32(code.parse_digits(16) else panic("it isn't hex"))) else panic("it isn't a character")
+}
+
+test "no odd space gets into any part of any name or key" with scenarios {
+  code = each(odd_codes.words().list())
+  (line_number, transaction) = each<(Int, Str)>(
+    (3, "transaction WORD\nend"),
+    (3, "transaction WORD priority 1\nend"),
+    (4, "transaction ben\nread WORD@0\nend"),
+    (4, "transaction ben\nwrite WORD at dawn\nend"),
+    (4, "transaction ben\ndelete WORD\nend"),
+  )
+
+  with_database(() => {
+    for shape in ["_", "_café", "café_", "ca_fé"] {
+      word = shape.replace("_", "{character(code)}")
+      text = "transaction ana\nend\n{transaction.replace("WORD", word)}"
+      expect run_command("submit db", input: text) == odd_space(line_number, "U+{code}")
+    }
+
+    expect output_of("commit db") == "Batch 1 is empty, so there's nothing to commit.\n"
+  })
+}
+
+test "a value, a comment and `show` may have any odd space" with scenarios {
+  space = character(each(odd_codes.words().list()))
+  value = "{space}4{space}pm{space}"
+  with_database(() => {
+    _ = output_of("submit db", "#{value}\ntransaction ana\n# {value}\nwrite a {value}\nend")
+    _ = output_of("commit db")
+    expect output_of("show db a 'a{space}'") == "a@1 {value}\na{space}@0\n"
+  })
+}
+
 fn script_for_ana(priority: Int, steps: Str) -> Text {
   "transaction ana priority {priority}\n{steps.replace(", ", "\n")}\nend"
 }
