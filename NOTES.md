@@ -4,9 +4,6 @@
 - **What should happen to a batch that's too large to explain?** Here every cycle is printed whole and
   nothing can be withdrawn, so such a batch would stop the database for good (see Size in README.md).
   The choices are to shorten long cycles, to limit a batch's size, or to add a way to withdraw.
-- **Is a no-break space a blank?** Here only spaces and tabs are, so any other space is part of a name
-  or a key. If `delete scene/13` is pasted with one after it, it's accepted and deletes nothing.
-  Refusing them would catch that, but put any record that already has such a key out of reach.
 - **Should an older head be refused?** Here it's believed, so putting one back undoes the later
   batches with no warning, and the next changes overwrite them. Later reports could give it away, but
   a backup that's restored over the folder has those too.
@@ -48,6 +45,8 @@
   it. Scripts are UTF-8, with no control characters but tabs outside comments.
 - A line ends with LF or CR LF. Any other line break between two pieces of text is refused, even in a
   comment.
+- A script is refused for its first odd space only if it has no other mistake, and before its names
+  are compared with the open batch. That goes for a transaction that's in the batch already, too.
 - A rejection shows one stale read or one cycle, which may not be the only one or the shortest.
 - If the disk fails while a change is being saved, all or none of it may be there. `preview` and
   `report` show which.

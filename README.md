@@ -56,6 +56,11 @@ Names and keys are single words, and a value is the rest of its line. The priori
 out. A `read` gives the version that `show` printed, which is the number of the batch that last wrote
 the record, or 0 if there's no such record. If that's no longer its version, the read is stale.
 
+A script is refused if a name or a key has an *odd space*, as pasted text may. That's any Unicode
+white space but a space or a tab, or U+200B, U+2060 or U+FEFF. The message gives the line's number and
+the character's code. The exact key of a record that exists when the script is submitted is let
+through, so that the record can still be read, written and deleted.
+
 A transaction's *standing* is its priority plus the times that its name has been rejected since it
 was last accepted. Transactions are admitted from the highest standing down, with ties in order of
 arrival, and one that would close a cycle with those already admitted is rejected. To try again, read
@@ -100,8 +105,8 @@ database that has been loaded, and stop where a change or a report is handed to 
   intact one, such as an older head, isn't always noticed.
 - That commands which run at once act as if they took turns, and that readers don't keep a change
   waiting. All that's proved here is that no lock is shared.
-- Reading scripts, that a script's transactions arrive in its order, the wording of receipts and
-  errors, and what `preview`, `report` and `show` print.
+- Reading scripts and finding their odd spaces, that a script's transactions arrive in its order, the
+  wording of receipts and errors, and what `preview`, `report` and `show` print.
 - That the parts work together. Drawn histories of many batches, with retries, repeats, deletes, stale
   reads, long cycles and power cuts, go through the commands and through a model that shares no code
   with them (src/model.tests). The model reads each printed cycle back, and checks that it's real.

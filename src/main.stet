@@ -78,9 +78,9 @@ fn init(folder: Path) -> Text {
 fn submit(folder: Path, script_path: Path?) -> Text {
   // A receipt is only given once each request is in the open batch, or has been saved to it.
   claim if succeeds {
-    last script.Parser.finish returned requests
+    last script.Parser.finish returned parsed
       and any Store.open returned opened {
-        every sent in requests {
+        every sent in parsed.transactions {
           has_request(opened.database.batch, sent)
             or (last Store.save(_, change) returned _
               and change is :submitted(added)
@@ -91,21 +91,26 @@ fn submit(folder: Path, script_path: Path?) -> Text {
 
   // It never commits, and adds nothing that wasn't in the script.
   claim before Store.save(_, change) {
-    last script.Parser.finish returned requests
+    last script.Parser.finish returned parsed
       and change is :submitted(added)
-      and every member in added { has_request(requests, member) }
+      and every member in added { has_request(parsed.transactions, member) }
   }
 
   // A script that's refused saves nothing, and any other is saved in one change, under one lock.
-  claim if fails script.Mistake or fails NameTaken { Store.save never called }
+  claim if fails script.Mistake or fails script.OddSpace or fails NameTaken {
+    Store.save never called
+  }
+
   claim Store.open.calls.size <= 1 and Store.save.calls.size <= 1
 
   // The script is read first, so that a slow pipe keeps nobody else waiting.
   var parser = script.Parser.new()
   io.reader_or_stdin(script_path).each_line(line => parser.add_line(line))
-  submitted = parser.finish()
+  given = parser.finish()
 
   store = Store.open(folder)
+  given.check_spaces(store.database.records)
+  submitted = take given.transactions
   number = store.database.open_batch_number()
   receipt = submitted.map(transaction => "{transaction.name} is in batch {number}.\n").join("")
   newcomers = store.database.newcomers(submitted)
@@ -203,6 +208,10 @@ fn main() -> u8 {
     return match e {
       script.Mistake(mistake) =>
         stop(refused, "line {mistake.line_number}: {mistake.problem.message}")
+      script.OddSpace(odd) => {
+        code = "U+{Int(odd.character).hex(4).upper_ascii()}"
+        stop(refused, "line {odd.line_number}: a name or a key can't have the odd space {code}")
+      }
       NameTaken(taken) =>
         stop(refused, "the open batch has a different transaction named {taken.name}")
       BadKey(bad) => stop(refused, "\"{bad.key}\" isn't a key, which is one word with no @")

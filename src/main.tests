@@ -240,6 +240,44 @@ test "a value, a comment and `show` may have any odd space" with scenarios {
   })
 }
 
+test "only the exact key of a record that exists may have an odd space" with scenarios {
+  key = "scene/12\u{a0}07:00"
+  with_old_database(() => {
+    for (text, line_number, code) in [
+      ("transaction {key}\nend", 1, "U+00A0"),
+      ("transaction di\nread {key}@2\nwrite {key}0 v\nend", 3, "U+00A0"),
+      ("transaction di\nwrite scene/12\u{202f}07:00\u{a0} v\ndelete \u{a0}\nend", 2, "U+202F"),
+      ("transaction di\ndelete scene/13\u{200b}\nend", 2, "U+200B"),  // The open batch writes this.
+    ] {
+      expect run_command("submit db", input: text) == odd_space(line_number, code)
+    }
+
+    _ = output_of("submit db", "transaction di\nread {key}@2\nwrite {key} moved\nend")
+    _ = output_of("commit db")
+    expect output_of("show db '{key}'") == "{key}@3 moved\n"
+
+    deletion = "transaction di\ndelete {key}\nend"
+    _ = output_of("submit db", deletion)
+    _ = output_of("commit db")
+    expect output_of("show db '{key}'") == "{key}@0\n"
+    expect run_command("submit db", input: deletion) == odd_space(2, "U+00A0")
+  })
+}
+
+test "a script with another mistake is refused for that, and not for an odd space" with scenarios {
+  (text, message) = each<(Str, Str)>(
+    ("transaction a\nwrite k\u{a0}v\nend", "line 2: expected `write KEY VALUE`"),
+    ("transaction a\nread k@0\u{a0}\nend", "line 2: expected `read KEY@VERSION`"),
+    ("transaction a\ndelete k\u{a0}@\nend", "line 2: a key can't be empty or contain @"),
+    ("transaction a\ndelete k\u{2028}\nend", "line 2: a line has to end with LF or CR LF"),
+    ("transaction a\u{a0}", "line 1: this transaction has no `end`"),
+  )
+
+  with_database(() => {
+    expect run_command("submit db", input: text) == failure(1, message)
+  })
+}
+
 fn script_for_ana(priority: Int, steps: Str) -> Text {
   "transaction ana priority {priority}\n{steps.replace(", ", "\n")}\nend"
 }

@@ -6,7 +6,7 @@
 //       write scene/12 06:00 on the rooftop
 //       delete scene/13
 //     end
-import ./transactions { Transaction, Version, Write, has_distinct_names, has_name }
+import ./transactions { Records, Transaction, Version, Write, has_distinct_names, has_name }
 
 pub table Problem | message: Str {
   not_utf8        | "the line isn't UTF-8"
@@ -27,10 +27,24 @@ pub table Problem | message: Str {
 
 pub data Mistake { line_number: Int, problem: Problem }
 
+// The first odd space in a line's name or key. `key` is none if it's in a name.
+pub data OddSpace { line_number: Int, character: Char, key: Text? }
+
+// Its odd spaces are judged later, once the records are known.
+pub data Script { transactions: List<Transaction>, odd_spaces: List<OddSpace> }
+
+// A record that already has an odd space in its key stays within reach. Any other is refused.
+pub fn Script.check_spaces(self, records: Records) {
+  for odd in @odd_spaces {
+    if not (odd.key is some(key) and records.has(key)) { fail odd }
+  }
+}
+
 // Takes a script one line at a time. `open` is the transaction whose `end` hasn't come yet.
 pub type Parser {
   finished: List<Transaction> = [],
   names: Set<Text> = Set(),
+  odd_spaces: List<OddSpace> = [],
   open: Transaction? = none,
   opened_on_line: Int = 0,
   line_number: Int = 0,
@@ -47,14 +61,14 @@ pub fn Parser.add_line(edit self, line: [u8]) {
 }
 
 // A script that stops inside a transaction is refused, since it may have been cut short.
-pub fn Parser.finish(take self) -> List<Transaction> {
-  claim if succeeds { has_distinct_names(result) }
+pub fn Parser.finish(take self) -> Script {
+  claim if succeeds { has_distinct_names(result.transactions) }
 
   if @open is not none {
     fail Mistake { line_number: @opened_on_line, problem: :no_end }
   }
 
-  @finished
+  Script { transactions: @finished, odd_spaces: @odd_spaces }
 }
 
 // A key is one word. It has no @, so that KEY@VERSION can't be mistaken for a key.
@@ -71,10 +85,17 @@ fn Parser.read_line(edit self, bytes: [u8]) {
   if line == "end" and @open.take() is some(transaction) {
     @finished.push(transaction)
   } else if edit @open is some(transaction) {
-    add_step(edit transaction, line)
+    key = add_step(edit transaction, line)
+    if first_odd_space(key) is some(character) {
+      @odd_spaces.push(OddSpace { line_number: @line_number, character, key })
+    }
   } else {
     transaction = parse_heading(line)
     if not @names.add(transaction.name) { fail Problem.name_used_twice }
+    if first_odd_space(transaction.name) is some(character) {
+      @odd_spaces.push(OddSpace { line_number: @line_number, character, key: none })
+    }
+
     @open = transaction
     @opened_on_line = @line_number
   }
@@ -83,6 +104,11 @@ fn Parser.read_line(edit self, bytes: [u8]) {
 // An editor may show what follows one of these as a new line, so a comment mustn't swallow it.
 fn is_other_line_ending(c: Char) -> Bool {
   c is '\r' | '\u{b}' | '\u{c}' | '\u{85}' | '\u{2028}' | '\u{2029}'
+}
+
+// These look like a blank or like nothing, but they don't end a word.
+fn first_odd_space(word: Str) -> Char? {
+  word.chars.first_where(c => c.is_space() or c is '\u{200b}' | '\u{2060}' | '\u{feff}')
 }
 
 fn parse_heading(line: Str) -> Transaction {
@@ -96,13 +122,14 @@ fn parse_heading(line: Str) -> Transaction {
   }
 }
 
-fn add_step(edit transaction: Transaction, line: Str) {
+// Returns the step's key.
+fn add_step(edit transaction: Transaction, line: Str) -> Str {
   (verb, operands) = cut_word(line)
   (target, rest) = cut_word(operands)
   match verb {
     "read" => {
       if not rest.is_empty() { fail Problem.bad_read }
-      add_read(edit transaction, target)
+      return add_read(edit transaction, target)
     }
     "write" => {
       if rest.is_empty() { fail Problem.bad_write }
@@ -114,15 +141,19 @@ fn add_step(edit transaction: Transaction, line: Str) {
     }
     else => fail Problem.unknown_step
   }
+
+  target
 }
 
-fn add_read(edit transaction: Transaction, target: Str) {
+// Returns the key, without its version.
+fn add_read(edit transaction: Transaction, target: Str) -> Str {
   (key, some(digits)) = target.cut_last('@') else fail Problem.bad_read
   number = digits.parse_digits(10) else fail Problem.bad_read
   version = Version.of(number) else fail Problem.bad_read
   if not is_key(key) { fail Problem.bad_key }
   if transaction.reads.has(key) { fail Problem.read_twice }
   transaction.reads[key] = version
+  key
 }
 
 fn add_write(edit transaction: Transaction, key: Str, take write: Write) {

@@ -3,7 +3,7 @@ import ./transactions { Transaction }
 fn parse(script: [u8]) -> List<Transaction> {
   var parser = Parser.new()
   for line in script.split('\n') { parser.add_line(line) }
-  parser.finish()
+  parser.finish().transactions
 }
 
 const sample = """
