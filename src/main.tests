@@ -160,6 +160,19 @@ test "each committed batch's report can be printed again" with scenarios {
   })
 }
 
+fn damaged(file: Str) -> CommandResult {
+  failure(2, "the database's file {file} is damaged or missing")
+}
+
+fn bytes_of(path: Str) -> List<u8> { scenarios.read_file_bytes(path) else panic("it's missing") }
+
+test "another batch's report, or four zero bytes, isn't printed as a report" with scenarios {
+  with_old_database(() => {
+    scenarios.write_file("db/reports/1", each(bytes_of("db/reports/2"), List.filled(4, u8(0))))
+    expect run_command("report db 1") == damaged("reports/1")
+  })
+}
+
 test "a script that's refused adds none of its transactions" with scenarios {
   with_database(() => {
     _ = output_of("submit db ana")
