@@ -173,6 +173,38 @@ test "another batch's report, or four zero bytes, isn't printed as a report" wit
   })
 }
 
+// The long record keeps one log in use, and "Batch 1" is the start of "Batch 10".
+fn commit_batches(count: Size) {
+  for number in 1..=count {
+    value = "x".repeat(if number == 1 { 5000 } else { 1 })
+    _ = output_of("submit db", "transaction t{number}\nwrite k{number} {value}\nend")
+    _ = output_of("commit db")
+  }
+}
+
+fn database_files() -> Map<Text, List<u8>> {
+  scenarios.main_host().edit_disk(disk => disk.files.filter((path, _) => path.starts_with("db/")))
+}
+
+test "whichever file takes another's place, it's named as damaged and not believed" with scenarios {
+  with_database(() => {
+    commit_batches(11)
+    files = database_files()
+    expect files.size == 13
+    stand_ins = files.values() + List.filled_by(9, size => List.filled(size, u8(0)))
+    for path, intact in files {
+      name = path.trim_prefix("db/")
+      for contents in stand_ins {
+        if contents == intact { continue }
+        scenarios.write_file(path, contents)
+        expect run_command("report db {name.strip_prefix("reports/") else ""}") == damaged(name)
+      }
+
+      scenarios.write_file(path, intact)
+    }
+  })
+}
+
 test "a script that's refused adds none of its transactions" with scenarios {
   with_database(() => {
     _ = output_of("submit db ana")
