@@ -101,8 +101,9 @@ database that has been loaded, and stop where a change or a report is handed to 
 - That what's confirmed survives, and that nothing is half saved, when a kill, a power cut or a disk
   error is simulated at each file operation. All that's proved here is that making a folder or
   replacing a file never skips its sync.
-- That a file which is changed, cut short or missing is reported. One that's swapped for another
-  intact one, such as an older head, isn't always noticed.
+- That a file which is changed, cut short, missing or swapped for another of the database's is
+  reported. A report is known by its checksum and its title, so one on the same batch number from
+  another copy of the database isn't noticed. An older head isn't always noticed either.
 - That commands which run at once act as if they took turns, and that readers don't keep a change
   waiting. All that's proved here is that no lock is shared.
 - Reading scripts and finding their odd spaces, that a script's transactions arrive in its order, the

@@ -87,11 +87,14 @@ pub fn read_report(folder: Path, wanted: Int?) -> Text? {
 
   // This needs no lock, since a committed batch's report never changes.
   damage = Fault.damaged("reports/{number}")
-  sealed = io.read("{folder}/reports/{number}") catch io.Error { reason: :missing, .. } {
-    fail damage
+  sealed = io.read("{folder}/reports/{number}") catch e {
+    if e.reason is :missing | :is_folder | :not_file | :not_folder | :invalid { fail damage }
+    fail e
   }
 
+  // A checksum only shows that a file is whole. It's the title that says which batch it's about.
   text = unseal(sealed)?.utf8() else fail damage
+  if not text.starts_with("Batch {number}: ") { fail damage }
   text
 }
 

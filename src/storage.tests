@@ -116,12 +116,12 @@ test "a damaged database is left as it is" {
 test "a report only counts once its batch is committed, and is then missed if it's lost" {
   create("db")
   save(:submitted([change("ana", "", "a")]))
-  Store.open("db").save_report("from a commit that crashed")
+  Store.open("db").save_report("Batch 1: from a commit that crashed")
   expect read_report("db", 1) is none and read_report("db", none) is none
 
-  Store.open("db").save_report("from the next try")
+  Store.open("db").save_report("Batch 1: from the next try")
   save(:committed([0]))
-  expect read_report("db", 1) == "from the next try"
+  expect read_report("db", 1) == "Batch 1: from the next try"
 
   io.remove("db/reports/1")
   expect read_report("db", 1) fails Fault.damaged("reports/1")
