@@ -205,6 +205,24 @@ test "whichever file takes another's place, it's named as damaged and not believ
   })
 }
 
+fn old_head(report_number: Int) -> CommandResult {
+  failure(2, "the database is damaged, since its head is older than reports/{report_number}")
+}
+
+test "the head from two commits ago doesn't bring back the old schedule" with scenarios {
+  with_database(() => {
+    commit_batches(1)
+    head = bytes_of("db/head")
+    for name in ["ana", "ben"] {
+      _ = output_of("submit db {name}")
+      _ = output_of("commit db")
+    }
+
+    scenarios.write_file("db/head", head)
+    expect run_command("show db") == old_head(3)
+  })
+}
+
 test "a script that's refused adds none of its transactions" with scenarios {
   with_database(() => {
     _ = output_of("submit db ana")
