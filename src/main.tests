@@ -223,6 +223,33 @@ test "the head from two commits ago doesn't bring back the old schedule" with sc
   })
 }
 
+// The history goes through both logs, so some of the heads name one that has gone or been replaced.
+test "no command uses or changes a database whose head is two or more commits old" with scenarios {
+  command = each("submit db cy", "preview db", "commit db", "report db 1", "report db", "show db")
+  with_database(() => {
+    var heads: List<(Int, List<u8>)> = [(0, bytes_of("db/head"))]
+    for number in 1..=12 {
+      value = "x".repeat(if number % 4 == 1 { 1000 } else { 1 })
+      _ = output_of("submit db", "transaction ana\nwrite a {value}\nend")
+      heads.push((number - 1, bytes_of("db/head")))
+      _ = output_of("commit db")
+      heads.push((number, bytes_of("db/head")))
+
+      for (committed, head) in heads.filter(((committed, _)) => committed <= number - 2) {
+        scenarios.write_file("db/head", head)
+        before = database_files()
+        expect [old_head(committed + 2), damaged("log.0"), damaged("log.1")].has(
+          run_command(command)
+        )
+        expect output_of("init db") == "The database is ready.\n"
+        expect database_files() == before
+      }
+
+      scenarios.write_file("db/head", heads[heads.size - 1].1)
+    }
+  })
+}
+
 test "a script that's refused adds none of its transactions" with scenarios {
   with_database(() => {
     _ = output_of("submit db ana")
