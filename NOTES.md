@@ -4,9 +4,6 @@
 - **What should happen to a batch that's too large to explain?** Here every cycle is printed whole and
   nothing can be withdrawn, so such a batch would stop the database for good (see Size in README.md).
   The choices are to shorten long cycles, to limit a batch's size, or to add a way to withdraw.
-- **Should an older head be refused?** Here it's believed, so putting one back undoes the later
-  batches with no warning, and the next changes overwrite them. Later reports could give it away, but
-  a backup that's restored over the folder has those too.
 - **Will directors use separate accounts or machines?** Here each new log or report gets its maker's
   default permissions, so a `chmod` on the log doesn't last. Protect the folder instead, and to share
   it, use a umask that lets the group write. The lock is only sure to work on one machine.

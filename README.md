@@ -66,6 +66,13 @@ was last accepted. Transactions are admitted from the highest standing down, wit
 arrival, and one that would close a cycle with those already admitted is rejected. To try again, read
 the records afresh and submit under the same name.
 
+## Backups
+
+Restore a backup whole, into an empty folder. If there's a report for the batch after the open one,
+the file `head` is out of date, and every command but `init` refuses the database as damaged. A report
+for the open batch itself is what an interrupted commit leaves, and does no harm. So a head that's at
+most one commit behind goes unnoticed, and undoes whatever was done since, unless its log has gone.
+
 ## What's proved, checked and tested
 
 **Checked on every commit.** The search that makes a plan is only tested, so each plan is checked
@@ -103,7 +110,8 @@ database that has been loaded, and stop where a change or a report is handed to 
   replacing a file never skips its sync.
 - That a file which is changed, cut short, missing or swapped for another of the database's is
   reported. A report is known by its checksum and its title, so one on the same batch number from
-  another copy of the database isn't noticed. An older head isn't always noticed either.
+  another copy of the database isn't noticed.
+- That an old head is refused, and that commits which overtake a reader aren't taken for one.
 - That commands which run at once act as if they took turns, and that readers don't keep a change
   waiting. All that's proved here is that no lock is shared.
 - Reading scripts and finding their odd spaces, that a script's transactions arrive in its order, the

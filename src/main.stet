@@ -220,6 +220,8 @@ fn main() -> u8 {
         stop(cannot_use_files, "there's no database there, and `init` makes one")
       storage.Fault(:damaged(file)) =>
         stop(cannot_use_files, "the database's file {file} is damaged or missing")
+      storage.Fault(:old_head(file)) =>
+        stop(cannot_use_files, "the database is damaged, since its head is older than {file}")
       storage.Fault(:unconfirmed(cause)) =>
         stop(cannot_use_files, "{cause}, so the change may or may not have been saved")
       io.Error(problem) => stop(cannot_use_files, "{problem}")

@@ -3,6 +3,7 @@ import random { Rng }
 import server/scenarios {
   CommandResult, check_all_or_nothing, check_concurrent, run_command, start_command,
 }
+import sim
 import tasks
 import ./histories { Step }
 import ./model { Model }
@@ -589,6 +590,25 @@ test "a command that runs while the log is being replaced acts as if it took tur
   with_open_cycle(() => {
     _ = output_of("submit db cy")
     check_concurrent(first, second, reads: views)
+  })
+}
+
+test "a reader that's overtaken by two commits doesn't take them for damage" with scenarios {
+  operation = each(1..=20)
+  with_database(() => {
+    commit_batches(1)
+    (shown, overtaken) = sim.pause_at_file_operation(
+      operation,
+      1s,  // A long wait for the lock would print a notice.
+      () => output_of("show db c"),
+      _ => for _ in 0..2 {
+        _ = output_of("submit db cy")
+        _ = output_of("commit db")
+      },
+    )
+
+    expect shown is "c@0\n" | "c@2 by cy\n" | "c@3 by cy\n"
+    if operation == 20 { expect overtaken is none }  // So no operation was left out.
   })
 }
 

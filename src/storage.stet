@@ -14,6 +14,7 @@ import ./database { Change, Database }
 pub type Fault =
   | no_database
   | damaged(file: Text)
+  | old_head(later_report: Text)
   | unconfirmed(cause: io.Error)  // The disk failed, and either all of a change is saved or none.
 
 // A new database has a `size` of 0, and no log yet.
@@ -41,13 +42,18 @@ pub fn read(folder: Path) -> Database {
   head = read_head(folder)
   log = read_log(folder, head)
   _ = take held
-  replay(head, log)
+  state = replay(head, log)
+  if later_report(folder, state) is none { return state }
+
+  // Either the head is old, or others have made two commits since. Only the lock can settle which.
+  _lock = lock(folder)
+  load(folder, read_head(folder))
 }
 
 pub fn Store.open(folder: Path) -> Store {
   held = lock(folder)
   head = read_head(folder)
-  state = replay(head, read_log(folder, head))
+  state = load(folder, head)
   remove_unused_log(folder, head)  // A crash may have left one.
   Store { folder, lock: held, head, database: state }
 }
@@ -134,6 +140,19 @@ fn read_head(folder: Path) -> Head {
 
   contents = unseal(sealed) else fail Fault.damaged("head")
   bytes.try_decode<Head>(contents) else fail Fault.damaged("head")
+}
+
+// The caller has to hold the lock.
+fn load(folder: Path, head: Head) -> Database {
+  state = replay(head, read_log(folder, head))
+  if later_report(folder, state) is some(file) { fail Fault.old_head(file) }
+  state
+}
+
+// An interrupted commit can leave a report on the open batch, but never on the one after it.
+fn later_report(folder: Path, state: Database) -> Text? {
+  number = state.open_batch_number() + 1
+  if io.exists("{folder}/reports/{number}") { "reports/{number}" } else { none }
 }
 
 // Returns as much of the log as counts.
