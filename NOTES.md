@@ -1,20 +1,7 @@
 # Notes
 
 ## Open questions about the spec
-- **What should happen to a batch that's too large to explain?** Here every cycle is printed whole and
-  nothing can be withdrawn, so such a batch would stop the database for good (see Size in README.md).
-  The choices are to shorten long cycles, to limit a batch's size, or to add a way to withdraw.
-- **Will directors use separate accounts or machines?** Here each new log or report gets its maker's
-  default permissions, so a `chmod` on the log doesn't last. Protect the folder instead, and to share
-  it, use a umask that lets the group write. The lock is only sure to work on one machine.
-- **How do priority and past rejections combine?** Here they're added, so that a transaction which
-  keeps losing wins in the end. If priority came first, a low one could lose forever.
-- **What makes a retry the same transaction?** Here it's the name. Every rejection counts, for a
-  stale read as well as for a cycle, and the count starts again once that name is accepted.
-- **Is a cycle broken to save the most transactions?** No. Standing decides, so one transaction can
-  cost several of lower standing their places, and first-come validation may then accept more.
-- **What if two accepted transactions write a record that neither has read?** Both are accepted, and
-  the later one in the chosen order has the last word. To guard against that, read the record too.
+None.
 
 ## Rules that must always hold
 1. Everything that an accepted transaction read is still true at its place in the chosen order.
@@ -22,18 +9,33 @@
 3. No transaction that's rejected for a cycle could be added back without creating one, and the
    cycle that's printed for it is real.
 4. Nobody loses a cycle to a transaction of lower standing.
-5. Every transaction in a batch gets one verdict. All of an accepted one's writes are made, and none
-   of a rejected one's.
+5. Every transaction in a batch gets one verdict, unless it's withdrawn. All of an accepted one's
+   writes are made, and none of a rejected one's.
 6. What a command has confirmed survives a crash or a power cut, and no batch is ever half saved.
 7. Directors who submit at the same time never lose each other's transactions.
+8. A transaction whose withdrawal was confirmed is never committed unless it's submitted again, even
+   after a crash or with a commit running at the same time.
+9. Withdrawing changes no record, no count of rejections and no other transaction.
 
 ## Other rules that a user would notice
 - A batch stays open until someone runs `commit`. Committing an empty one does nothing.
+- Priority and past rejections are added, so a transaction that keeps losing wins in the end.
+- A retry is known by its name. Every rejection counts, for a stale read as well as for a cycle, and
+  the count starts again once that name is accepted.
+- Standing breaks cycles, so one transaction can cost several of lower standing their places, and
+  first-come validation may then accept more.
+- If two accepted transactions write a record that neither has read, the later one in the order has
+  the last word. To guard against that, read the record too.
 - Each place in the order goes to the earliest arrival that has nobody left to wait for.
 - A script joins the batch whole or not at all. It's refused if a transaction has no `end`, reads a
   record twice or writes one twice, or if two have the same name.
 - Sending a transaction again while its batch is open changes nothing. A different one with that name
-  is refused, and none can be withdrawn. Once the batch is committed, sending it again is a new request.
+  is refused. Once it's withdrawn or the batch is committed, sending it again is a new request.
+- A batch has no limit on its size, and every cycle is printed whole. The way out of a batch that's
+  too large to explain is `withdraw`, which never plans it.
+- `withdraw` takes out everyone it names or nobody, and the rest keep their order of arrival. A name
+  that's given twice counts once, at its first place. Anyone may withdraw any transaction.
+- A batch with everyone withdrawn is empty, and keeps its number.
 - Every read is of the records as they were before the batch, wherever its line is. Staleness is
   judged at the commit, and a version that doesn't exist yet is stale too.
 - Conflicts go by key and not by value, so writing the value that's already there still counts.
@@ -46,7 +48,9 @@
   are compared with the open batch. That goes for a transaction that's in the batch already, too.
 - A rejection shows one stale read or one cycle, which may not be the only one or the shortest.
 - If the disk fails while a change is being saved, all or none of it may be there. `preview` and
-  `report` show which.
+  `report` show which. So does running a `withdraw` again, which is refused if it was saved.
 - A damaged database is refused and left as it is. Nothing repairs it. A folder that has log.0,
   log.1 or reports but no head counts as one, so `init` refuses it too.
 - Each batch's report is kept forever.
+- Directors work on one machine, and protect the folder rather than its files. Each new log or report
+  gets its maker's default permissions, so to share the folder, use a umask that lets the group write.
