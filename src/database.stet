@@ -1,4 +1,4 @@
-// The engine's state, and the two changes that can be made to it.
+// The engine's state, and the three changes that can be made to it.
 import bytes { Bytes }
 import ./transactions {
   Record, Records, Transaction, Version, has_distinct_names, has_name, has_request,
@@ -15,7 +15,10 @@ pub type Database {
   // So a write always gives a record a version that it has never had, and that isn't 0.
   claim every _, record in @records { 1 <= record.version <= @batches_committed }
 
-pub type Change = submitted(transactions: List<Transaction>) | committed(order: List<Size>)
+pub type Change =
+  | submitted(transactions: List<Transaction>)
+  | committed(order: List<Size>)
+  | withdrawn(names: Set<Text>)
 
 pub Database is Bytes { is_saved = true }
 pub Change is Bytes { is_saved = true }
@@ -114,6 +117,12 @@ pub fn Database.newcomers(self, take submitted: List<Transaction>) -> List<Trans
   newcomers
 }
 
+// Returns the first of these names that isn't in the open batch.
+pub fn Database.first_absent(self, names: [Text]) -> Text? {
+  present = Set.of(@batch.map(transaction => transaction.name))
+  names.first_where(name => not present.has(name))
+}
+
 // Makes a new change, or one that's read back from the log.
 pub fn Database.apply(edit self, take change: Change) {
   claim match old change {
@@ -124,6 +133,8 @@ pub fn Database.apply(edit self, take change: Change) {
       and every key: Text {
         @records.get(key) == record_after(old @records, old @batch, order, @batches_committed, key)
       }
+    :withdrawn(names) => identical(self, Database { ..old self, batch: @batch })
+      and identical(@batch, (old @batch).filter(member => not names.has(member.name)))
   }
 
   claim if old change is :committed(order) and has_distinct_names(old @batch) {
@@ -139,6 +150,7 @@ pub fn Database.apply(edit self, take change: Change) {
       @could_be_batch(@batch)
     }
     :committed(_) => @could_be_batch(@batch)
+    :withdrawn(_) => if (old self).could_be_batch(old @batch) { @could_be_batch(@batch) }
   }
 
   match take change {
@@ -150,6 +162,7 @@ pub fn Database.apply(edit self, take change: Change) {
       for index in order { _ = @past_rejections.swap_remove(@batch[index].name) }
       @batch.clear()
     }
+    :withdrawn(names) => @batch.retain(transaction => not names.has(transaction.name))
   }
 }
 

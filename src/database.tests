@@ -55,3 +55,20 @@ test "a name in the open batch can be sent again, but not changed" {
   expect database.batch.map(transaction => transaction.name) == ["ana", "ben"]
   expect database.submit([change("ana", "", "c")]) fails NameTaken { name: "ana" }
 }
+
+test "a withdrawal leaves the records, the counts and the others as they were" {
+  var database = Database.new()
+  database.submit([change("ana", "", "a"), change("ben", "", "b"), change("cy", "", "c")])
+  database.apply(:committed([2]))
+  database.submit([change("ben", "", "b"), change("di", "c", "d"), change("eli", "", "e")])
+  expected = copy database
+
+  database.apply(:withdrawn(Set.of(["ben", "di", "eli"])))
+  database.submit([change("ana", "", "c"), change("ben", "", "b"), change("cy", "", "a")])
+  database.submit([change("di", "c", "d"), change("eli", "", "e")])
+  expect database.first_absent(["eli", "ana"]) is none
+
+  database.apply(:withdrawn(Set.of(["cy", "ana"])))
+  expect database == expected
+  expect database.first_absent(["eli", "cy", "ana"]) == "cy"
+}

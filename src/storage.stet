@@ -62,13 +62,16 @@ pub fn Store.open(folder: Path) -> Store {
 pub fn Store.save(take self, take change: Change) {
   Store { folder, lock: _lock, head, database: before } = take self
   entry = bytes.encode(change)
+
+  // A withdrawal goes through the whole batch, so a log of them would slow every later command.
+  is_quick_to_replay = change is not :withdrawn(_)
   var after = before
   after.apply(change)
 
   // A log that would be over twice the size of what it describes is started again.
   snapshot = bytes.encode(after)
   {
-    if head.size > 0 and head.size + entry.size <= 2 * snapshot.size {
+    if is_quick_to_replay and head.size > 0 and head.size + entry.size <= 2 * snapshot.size {
       append(folder, head, entry)
     } else {
       start_other_log(folder, head, snapshot)

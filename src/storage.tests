@@ -38,6 +38,16 @@ test "reads back what was saved, from a log that stays within twice the data's s
   expect logs_used.size == 2
 }
 
+test "a withdrawal is saved in a snapshot, so that it's never replayed" {
+  fill()
+  var expected = read("db")
+  next = Change.withdrawn(Set.of(["ben"]))
+  expected.apply(next)
+  save(next)
+  expect read("db") == expected
+  expect read_log("db", read_head("db")) == bytes.encode(expected)
+}
+
 test "only `create` makes a database, and it never replaces one" {
   expect read("db") fails Fault.no_database
   io.make_folders("db")
