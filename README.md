@@ -33,10 +33,15 @@ The second commit prints:
 |-|-|
 | `init DATABASE` | Makes an empty database in that folder, unless there's one already |
 | `submit DATABASE [SCRIPT]` | Adds the transactions in a file, or in standard input, to the open batch |
+| `withdraw DATABASE NAMES...` | Takes those transactions out of the open batch, or none if any isn't in it |
 | `preview DATABASE` | Prints what a commit would do now |
 | `commit DATABASE` | Orders the open batch, commits it durably and prints the outcome |
 | `report DATABASE [BATCH]` | Prints the outcome of that batch again, or of the latest |
 | `show DATABASE [KEYS...]` | Prints those records, or all of them, as `KEY@VERSION VALUE` |
+
+A withdrawn transaction gets no verdict, and its name keeps its count of past rejections. The name may
+be submitted again, with any contents, as the latest arrival. Put `--` before names that start with a
+dash.
 
 Commands may run at the same time on one machine. On a network share, the lock may not keep out
 other machines. The exit code is 0 for success, even if a commit rejects someone, 1 for a request

@@ -17,10 +17,13 @@ data Options { command: Command }
 type Command =
   | init(database: cli.File)                    // make an empty database in this folder
   | submit(database: cli.File, Submit)          // add a script's transactions to the open batch
+  | withdraw(database: cli.File, names: Names)  // take these transactions out of the open batch
   | preview(database: cli.File)                 // print what a commit would do now
   | commit(database: cli.File)                  // order and commit the open batch
   | report(database: cli.File, Report)          // print again what a commit printed
   | show(database: cli.File, keys: List<Text>)  // print these records, or all, as KEY@VERSION VALUE
+
+type Names = List<Text> where it.size > 0
 
 data Submit {
   script: cli.File?,  // standard input if it's left out
@@ -69,6 +72,7 @@ claim before io.lock(_, _, is_shared) { not is_shared }
 
 data BadKey { key: Text }
 data NotCommitted {}
+data NotInBatch { name: Text }
 
 fn init(folder: Path) -> Text {
   storage.create(folder)
@@ -115,6 +119,17 @@ fn submit(folder: Path, script_path: Path?) -> Text {
   receipt = submitted.map(transaction => "{transaction.name} is in batch {number}.\n").join("")
   newcomers = store.database.newcomers(submitted)
   if not newcomers.is_empty() { store.save(:submitted(newcomers)) }
+  receipt
+}
+
+fn withdraw(folder: Path, names: [Text]) -> Text {
+  store = Store.open(folder)
+  if store.database.first_absent(names) is some(name) { fail NotInBatch { name } }
+
+  number = store.database.open_batch_number()
+  leaving = Set.of(names)
+  receipt = leaving.map(name => "{name} is withdrawn from batch {number}.\n").join("")
+  store.save(:withdrawn(leaving))
   receipt
 }
 
@@ -175,13 +190,14 @@ fn show(folder: Path, keys: [Text]) -> Text {
 }
 
 fn run(command: Command) -> Text {
-  claim if command is not :submit(_, _) | :commit(_) { Store.save never called }
+  claim if command is not :submit(_, _) | :withdraw(_, _) | :commit(_) { Store.save never called }
   claim if succeeds and command is :submit(_, _) { last submit returned text and result == text }
   claim if succeeds and command is :commit(_) { last commit returned text and result == text }
 
   match command {
     :init(folder) => init(folder.path())
     :submit(folder, options) => submit(folder.path(), options.script?.path())
+    :withdraw(folder, names) => withdraw(folder.path(), names)
     :preview(folder) => preview(folder.path())
     :commit(folder) => commit(folder.path())
     :report(folder, options) => storage.read_report(folder.path(), options.batch)
@@ -214,6 +230,7 @@ fn main() -> u8 {
       }
       NameTaken(taken) =>
         stop(refused, "the open batch has a different transaction named {taken.name}")
+      NotInBatch(absent) => stop(refused, "the open batch has no transaction named {absent.name}")
       BadKey(bad) => stop(refused, "\"{bad.key}\" isn't a key, which is one word with no @")
       NotCommitted(_) => stop(refused, "that batch hasn't been committed")
       storage.Fault(:no_database) =>

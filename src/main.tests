@@ -226,7 +226,15 @@ test "the head from two commits ago doesn't bring back the old schedule" with sc
 
 // The history goes through both logs, so some of the heads name one that has gone or been replaced.
 test "no command uses or changes a database whose head is two or more commits old" with scenarios {
-  command = each("submit db cy", "preview db", "commit db", "report db 1", "report db", "show db")
+  command = each(
+    "submit db cy",
+    "withdraw db ana",
+    "preview db",
+    "commit db",
+    "report db 1",
+    "report db",
+    "show db",
+  )
   with_database(() => {
     var heads: List<(Int, List<u8>)> = [(0, bytes_of("db/head"))]
     for number in 1..=12 {
@@ -400,6 +408,74 @@ test "a transaction that differs in any way from the one with its name is refuse
   })
 }
 
+fn not_in_batch(name: Str) -> CommandResult {
+  failure(1, "the open batch has no transaction named {name}")
+}
+
+const three_changes = """
+  transaction ana
+  read scene/12@0
+  write cast/mara called at 08:30
+  end
+  transaction ben
+  read cast/mara@0
+  write scene/12 08:00 on the rooftop
+  end
+  transaction cy
+  write location/diner open until 4\u{a0}pm
+  end
+  """
+
+test "a withdrawn transaction gets no verdict, and a refused withdrawal takes nobody"
+    with scenarios {
+  with_database(() => {
+    _ = output_of("submit db", three_changes)
+    expect run_command("withdraw db cy zed abe") == not_in_batch("zed")
+    expect run_command("withdraw db").exit_code == 2
+    expect output_of("withdraw db ana ana") == "ana is withdrawn from batch 1.\n"
+    expect run_command("withdraw db ana") == not_in_batch("ana")
+    expect output_of("commit db") == """
+      Batch 1: 2 accepted, 0 rejected. First-come validation would accept 2.
+
+      Order:
+        1. ben
+        2. cy
+
+      """
+    expect run_command("withdraw db ben") == not_in_batch("ben")
+  })
+}
+
+test "a batch with everyone withdrawn is empty, and keeps its number" with scenarios {
+  with_database(() => {
+    _ = output_of("submit db", three_changes)
+    expect output_of("withdraw db cy ana cy ben")
+      == ["cy", "ana", "ben"].map(name => "{name} is withdrawn from batch 1.\n").join("")
+    expect output_of("commit db") == "Batch 1 is empty, so there's nothing to commit.\n"
+    expect output_of("submit db ana") == "ana is in batch 1.\n"
+  })
+}
+
+test "a withdrawn name comes back as the latest arrival, with its count unchanged" with scenarios {
+  with_old_database(() => {
+    _ = output_of("withdraw db ben")
+    _ = output_of("submit db", "transaction di\nend\ntransaction ben priority -1\nend")
+    expect output_of("preview db").ends_with("  1. cy\u{a0}\n  2. di\n  3. ben\n")
+
+    _ = output_of("withdraw db ben")
+    _ = output_of("submit db", "transaction ben\nread scene/12@1\ndelete cast/mara\nend")
+    expect output_of("commit db").contains("ben (priority 0 + 1 past rejection) read scene/12")
+  })
+}
+
+test "any name in the open batch can be withdrawn" with scenarios {
+  with_old_database(() => {
+    _ = output_of("submit db", "transaction --help\nend")
+    expect output_of("withdraw db -- --help 'cy\u{a0}'")
+      == "--help is withdrawn from batch 3.\ncy\u{a0} is withdrawn from batch 3.\n"
+  })
+}
+
 test "each failure has its message and exit code" with scenarios {
   with_database(() => {
     expect run_command("show db a@1")
@@ -568,13 +644,45 @@ test "whatever fails, a commit that starts a new log is all or nothing" with sce
   })
 }
 
+test "whatever fails, a withdrawal takes out everyone it names or nobody" with scenarios {
+  with_open_cycle(() => {
+    _ = output_of("submit db cy")
+    check_all_or_nothing("withdraw db ben cy", reads: views)
+  })
+}
+
 table Concurrent | arguments: Str {
   init           | "init db"
   submit_again   | "submit db ana"
   submit_new     | "submit db cy"
+  withdraw       | "withdraw db ben"
   commit         | "commit db"
   preview        | "preview db"
   report         | "report db"
+}
+
+test "a commit that's killed at any point can't bring back a later withdrawal" with scenarios {
+  operation = each(1..=80)
+  with_open_cycle(() => {
+    (_, killed) = sim.pause_at_file_operation(
+      operation,
+      1s,
+      () => run_command("commit db"),
+      process => sim.kill(process),
+    )
+
+    if operation == 80 { expect killed is none }  // So no operation was left out.
+    withdrawal = run_command("withdraw db ben")
+    scenarios.power_loss()
+    _ = output_of("commit db")
+    if withdrawal.exit_code == 0 {
+      expect output_of("show db a b") == "a@0\nb@2 by ana\n"
+      expect not output_of("report db 2").contains("ben")
+    } else {
+      expect withdrawal == not_in_batch("ben")
+      expect output_of("show db a b") == "a@2 by ben\nb@0\n"
+    }
+  })
 }
 
 test "two commands at once act as if one ran after the other" (
