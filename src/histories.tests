@@ -12,13 +12,15 @@ pub const step_count = 50
 pub type Step =
   | submit(script: List<Request>)
   | submit_cut_short(script: List<Request>)  // The transaction after these has no `end`.
+  | submit_pasted(script: List<Request>)     // The transaction after these has an odd space.
+  | withdraw(names: List<Text>)
   | preview
   | commit
   | init
   | power_cut
 
 pub fn next_step(edit rng: Rng, model: Model) -> Step {
-  match rng.below(20) {
+  match rng.below(23) {
     0..=3 => :submit(new_requests(edit rng, model))
     4..=5 => :submit(ring(edit rng, model))
     6..=8 => :submit(retries(edit rng, model))
@@ -27,6 +29,8 @@ pub fn next_step(edit rng: Rng, model: Model) -> Step {
     12 => :preview
     13 => :init
     14 => :power_cut
+    15 => :submit_pasted(new_requests(edit rng, model))
+    16..=17 => :withdraw(leavers(edit rng, model))
     else => :commit
   }
 }
@@ -108,6 +112,17 @@ fn retries(edit rng: Rng, model: Model) -> List<Request> {
   }
 
   script
+}
+
+// Most of these are in the open batch, and some are named twice.
+fn leavers(edit rng: Rng, model: Model) -> List<Text> {
+  var chosen = List<Text>()
+  for _ in 0..rng.between(1, 3) {
+    is_guess = model.open.is_empty() or rng.chance(0.1)
+    chosen.push(if is_guess { one_of(edit rng, names) } else { one_of(edit rng, model.open).name })
+  }
+
+  chosen
 }
 
 // Some of the open batch are sent again, either as they were or with one thing changed.

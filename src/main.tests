@@ -535,6 +535,23 @@ fn take_step(edit rng: Rng, edit model: Model, edit reports: List<Text>, step: S
       expect run_command("submit db", input: text)
         == failure(1, "line {text.lines().size}: this transaction has no `end`")
     }
+    :submit_pasted(requests) => {
+      text = histories.script_text(edit rng, requests) + "transaction pasted\ndelete a\u{a0}\nend"
+      expect run_command("submit db", input: text) == odd_space(text.lines().size - 1, "U+00A0")
+    }
+    :withdraw(names) => {
+      var receipts = List<Text>()
+      for name in names {
+        _ = receipts.push_unique("{name} is withdrawn from batch {number}.\n")
+      }
+
+      expected = match model.withdraw(names) {
+        some(name) => not_in_batch(name)
+        none => CommandResult { stdout: receipts.join("") }
+      }
+
+      expect run_command("withdraw db {names.join(" ")}") == expected
+    }
     :preview =>
       model.expect_report("Batch {number}, if it's committed now", output_of("preview db"))
     :commit if model.open.is_empty() => {

@@ -27,6 +27,19 @@ pub fn Model.submit(edit self, script: [Request]) -> Text? {
   none
 }
 
+// Returns the first name that isn't there, and then takes nobody out.
+pub fn Model.withdraw(edit self, names: [Text]) -> Text? {
+  for name in names {
+    if not @open.any(request => request.name == name) { return name }
+  }
+
+  for name in names {
+    if @open.find_where(request => request.name == name) is some(at) { _ = @open.remove(at) }
+  }
+
+  none
+}
+
 pub fn Model.commit(edit self) {
   @past.push(@outcome())
   @open.clear()

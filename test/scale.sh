@@ -36,3 +36,17 @@ try_batch one-giant '
     for (k = 1; k < n; k++) print "read k" k "@0"
     print "end"
   } else t(i, "read sheet@0\nwrite k" i " v")' '1 accepted, 99999 rejected'
+
+# Each of 50,000 transactions loses to a chain of 50,000 others, so the report would be over 100 GB.
+# Withdrawing has to work without it.
+awk -v n=50000 'BEGIN {
+  for (i = 0; i < n; i++) print "transaction " i "\nread k" (i + 1) "@0\nwrite k" i " v\nend"
+  for (i = 0; i < n; i++) print "transaction late" i "\nread k0@0\nwrite k" n " v\nend"
+}' > script
+"$PROGRAM" init too-large > /dev/null
+"$PROGRAM" submit too-large script > /dev/null
+timeout 30 "$PROGRAM" withdraw too-large late0 > out
+timeout 30 "$PROGRAM" withdraw too-large $(seq -f 'late%.0f' 49999) >> out
+seq -f 'late%.0f is withdrawn from batch 1.' 0 49999 | cmp - out
+timeout 30 "$PROGRAM" commit too-large > out
+head -n 1 out | grep -qF 'Batch 1: 50000 accepted, 0 rejected.'
