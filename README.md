@@ -93,16 +93,22 @@ when it keeps these rules (src/rules.stet and src/guarantees.stet):
 - `submit` only succeeds if each transaction was handed over to be saved, or is in the open batch
   already with the same priority, reads and writes. A refused script saves nothing. No two in a batch
   share a name, and the open batch turns a transaction away just when a different one has its name.
+- `submit` saves nothing if an odd space was found, unless it's in the key of a record that exists.
+  Finding them is only tested.
 - A commit leaves each record just as running the accepted transactions in order would, and a
   submission only adds its script's transactions to the open batch. No other command saves either
   kind of change.
+- `withdraw` only succeeds if the withdrawal of just those names was handed over to be saved. It's
+  refused, and saves nothing, just when one of them isn't in the open batch. It never plans the batch.
+- A withdrawal leaves none of its names in the open batch, and the rest in their order. It changes no
+  other transaction, no record, no count of rejections, and not the batch's number.
 - A commit adds one to each rejected name's count of past rejections, clears each accepted name's,
   and leaves the rest alone. A transaction joins a batch with just its name's count.
 - A report gives the whole of its plan (src/wording.stet): each place in the order, each rejection,
   and each member of each cycle, with a record that it read and the next one writes. What it says of
   first-come validation is right too.
-- What `commit` keeps and prints is the report on the very plan that it commits. Neither it nor
-  `submit` prints its result until its save has returned.
+- What `commit` keeps and prints is the report on the very plan that it commits. It, `submit` and
+  `withdraw` don't print their results until their saves have returned.
 
 These proofs are about commands that don't panic. They start from a script that has been read and a
 database that has been loaded, and stop where a change or a report is handed to src/storage.stet.
@@ -110,20 +116,21 @@ database that has been loaded, and stop where a change or a report is handed to 
 **Only tested:**
 - That the search always finds a plan that passes, and that its order is the one in NOTES.md. It's
   compared with a slow model. If it ever found none, `commit` would panic and save nothing.
-- That what's confirmed survives, and that nothing is half saved, when a kill, a power cut or a disk
-  error is simulated at each file operation. All that's proved here is that making a folder or
-  replacing a file never skips its sync.
+- That what's confirmed survives, including a withdrawal, and that nothing is half saved, when a kill,
+  a power cut or a disk error is simulated at each file operation. All that's proved here is that
+  making a folder or replacing a file never skips its sync.
 - That a file which is changed, cut short, missing or swapped for another of the database's is
   reported. A report is known by its checksum and its title, so one on the same batch number from
   another copy of the database isn't noticed.
 - That an old head is refused, and that commits which overtake a reader aren't taken for one.
-- That commands which run at once act as if they took turns, and that readers don't keep a change
-  waiting. All that's proved here is that no lock is shared.
+- That commands which run at once act as if they took turns, as a withdrawal and a commit have to, and
+  that readers don't keep a change waiting. All that's proved here is that no lock is shared.
 - Reading scripts and finding their odd spaces, that a script's transactions arrive in its order, the
   wording of receipts and errors, and what `preview`, `report` and `show` print.
-- That the parts work together. Drawn histories of many batches, with retries, repeats, deletes, stale
-  reads, long cycles and power cuts, go through the commands and through a model that shares no code
-  with them (src/model.tests). The model reads each printed cycle back, and checks that it's real.
+- That the parts work together. Drawn histories of many batches, with retries, repeats, withdrawals,
+  deletes, stale reads, long cycles and power cuts, go through the commands and through a model that
+  shares no code with them (src/model.tests). The model reads each printed cycle back, and checks that
+  it's real.
 
 ## Size
 
@@ -135,4 +142,6 @@ Two transactions of 40,000 records each, in the cycles of 40,000 others, took 17
 
 A report can be quadratic too, since every rejection's cycle is printed whole. With 5,000 transactions
 that each lose to a chain of 5,000 others, it's 1.5 GB, and takes 10 seconds and 3 GB of memory. A
-batch whose report doesn't fit in memory can't be committed, and nothing can be withdrawn from it.
+batch whose report doesn't fit in memory can't be committed until enough is withdrawn from it. Stop
+any `commit` that's still trying, since `withdraw` waits its turn. It writes the whole database out
+again, so it takes up to half as long again as a small `submit`: 0.4 seconds for a batch of a million.

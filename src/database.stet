@@ -119,6 +119,8 @@ pub fn Database.newcomers(self, take submitted: List<Transaction>) -> List<Trans
 
 // Returns the first of these names that isn't in the open batch.
 pub fn Database.first_absent(self, names: [Text]) -> Text? {
+  claim (result is none) == every name in names { has_name(@batch, name) }
+
   present = Set.of(@batch.map(transaction => transaction.name))
   names.first_where(name => not present.has(name))
 }
@@ -141,6 +143,12 @@ pub fn Database.apply(edit self, take change: Change) {
     every name: Text {
       @rejections_of(name) == (old self).rejections_after(order, name)
     }
+  }
+
+  // Nobody who is withdrawn is left for a commit to find, and everyone else is still there.
+  claim if old change is :withdrawn(names) {
+    (every name in names { not has_name(@batch, name) })
+      and every member in old @batch { names.has(member.name) or has_request(@batch, member) }
   }
 
   // So the conditions on the open batch, here and in `newcomers`, hold after any history of the

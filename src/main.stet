@@ -9,7 +9,7 @@ import ./report
 import ./rules
 import ./script
 import ./storage { Store }
-import ./transactions { has_request }
+import ./transactions { has_name, has_request }
 
 // Collects transactions into batches, and commits each batch in an order that saves those it can.
 data Options { command: Command }
@@ -100,6 +100,13 @@ fn submit(folder: Path, script_path: Path?) -> Text {
       and every member in added { has_request(parsed.transactions, member) }
   }
 
+  // Its odd spaces have been judged against the very records that it's saved beside.
+  claim before Store.save(saver, _) {
+    last script.Parser.finish returned parsed and every odd in parsed.odd_spaces {
+      odd.key is some(key) and saver.database.records.has(key)
+    }
+  }
+
   // A script that's refused saves nothing, and any other is saved in one change, under one lock.
   claim if fails script.Mistake or fails script.OddSpace or fails NameTaken {
     Store.save never called
@@ -123,6 +130,29 @@ fn submit(folder: Path, script_path: Path?) -> Text {
 }
 
 fn withdraw(folder: Path, names: [Text]) -> Text {
+  // A receipt is only given once the withdrawal of every name has been saved.
+  claim if succeeds {
+    last Store.save(_, change) returned _
+      and change is :withdrawn(gone)
+      and every name in names { gone.has(name) }
+  }
+
+  // It saves no other change, and takes out nobody else.
+  claim before Store.save(_, change) {
+    change is :withdrawn(gone) and every name in gone { names.has(name) }
+  }
+
+  // It's refused just when a name isn't in the open batch, and then it saves nothing.
+  claim every Store.open returned opened {
+    (fails NotInBatch) == any name in names { not has_name(opened.database.batch, name) }
+  }
+
+  claim if fails NotInBatch { Store.save never called }
+  claim Store.open.calls.size <= 1 and Store.save.calls.size <= 1
+
+  // It's the way out of a batch that's too large to plan or explain.
+  claim planner.choose never called and report.describe never called
+
   store = Store.open(folder)
   if store.database.first_absent(names) is some(name) { fail NotInBatch { name } }
 
@@ -192,6 +222,10 @@ fn show(folder: Path, keys: [Text]) -> Text {
 fn run(command: Command) -> Text {
   claim if command is not :submit(_, _) | :withdraw(_, _) | :commit(_) { Store.save never called }
   claim if succeeds and command is :submit(_, _) { last submit returned text and result == text }
+  claim if succeeds and command is :withdraw(_, _) {
+    last withdraw returned text and result == text
+  }
+
   claim if succeeds and command is :commit(_) { last commit returned text and result == text }
 
   match command {

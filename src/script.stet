@@ -35,6 +35,8 @@ pub data Script { transactions: List<Transaction>, odd_spaces: List<OddSpace> }
 
 // A record that already has an odd space in its key stays within reach. Any other is refused.
 pub fn Script.check_spaces(self, records: Records) {
+  claim succeeds == every odd in @odd_spaces { odd.key is some(key) and records.has(key) }
+
   for odd in @odd_spaces {
     if not (odd.key is some(key) and records.has(key)) { fail odd }
   }
