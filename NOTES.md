@@ -48,7 +48,7 @@ None.
   are compared with the open batch. That goes for a transaction that's in the batch already, too.
 - A rejection shows one stale read or one cycle, which may not be the only one or the shortest.
 - If the disk fails while a change is being saved, all or none of it may be there. `preview` and
-  `report` show which. So does running a `withdraw` again, which is refused if it was saved.
+  `report` show which.
 - A damaged database is refused and left as it is. Nothing repairs it. A folder that has log.0,
   log.1 or reports but no head counts as one, so `init` refuses it too.
 - Each batch's report is kept forever.

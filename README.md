@@ -122,7 +122,8 @@ database that has been loaded, and stop where a change or a report is handed to 
 - That a file which is changed, cut short, missing or swapped for another of the database's is
   reported. A report is known by its checksum and its title, so one on the same batch number from
   another copy of the database isn't noticed.
-- That an old head is refused, and that commits which overtake a reader aren't taken for one.
+- That a head which is two or more commits old is refused, and that commits which overtake a reader
+  aren't taken for one.
 - That commands which run at once act as if they took turns, as a withdrawal and a commit have to, and
   that readers don't keep a change waiting. All that's proved here is that no lock is shared.
 - Reading scripts and finding their odd spaces, that a script's transactions arrive in its order, the
@@ -143,5 +144,6 @@ Two transactions of 40,000 records each, in the cycles of 40,000 others, took 17
 A report can be quadratic too, since every rejection's cycle is printed whole. With 5,000 transactions
 that each lose to a chain of 5,000 others, it's 1.5 GB, and takes 10 seconds and 3 GB of memory. A
 batch whose report doesn't fit in memory can't be committed until enough is withdrawn from it. Stop
-any `commit` that's still trying, since `withdraw` waits its turn. It writes the whole database out
-again, so it takes up to half as long again as a small `submit`: 0.4 seconds for a batch of a million.
+any `commit` that's still trying, since `withdraw` waits its turn. A withdrawal writes the whole
+database out again, so it's a little slower than a small `submit`: 0.4 seconds against 0.3, for a batch
+of a million.
