@@ -5,7 +5,7 @@ None.
 
 ## Rules that must always hold
 1. Everything that an accepted transaction read is still true at its place in the chosen order.
-2. A batch with no stale reads and no cycles loses nobody.
+2. A batch with no stale reads or scans and no cycles loses nobody. A cycle may mix reads and scans.
 3. No transaction that's rejected for a cycle could be added back without creating one, and the
    cycle that's printed for it is real.
 4. Nobody loses a cycle to a transaction of lower standing.
@@ -16,6 +16,8 @@ None.
 8. A transaction whose withdrawal was confirmed is never committed unless it's submitted again, even
    after a crash or with a commit running at the same time.
 9. Withdrawing changes no record, no count of rejections and no other transaction.
+10. At an accepted transaction's place in the order, each group that it scanned holds exactly the
+    records that `list` printed with that stamp: none added, changed or gone.
 
 ## Other rules that a user would notice
 - A batch stays open until someone runs `commit`. Committing an empty one does nothing.
@@ -28,25 +30,33 @@ None.
   the last word. To guard against that, read the record too.
 - Each place in the order goes to the earliest arrival that has nobody left to wait for.
 - A script joins the batch whole or not at all. It's refused if a transaction has no `end`, reads a
-  record twice or writes one twice, or if two have the same name.
-- Sending a transaction again while its batch is open changes nothing. A different one with that name
-  is refused. Once it's withdrawn or the batch is committed, sending it again is a new request.
+  record twice, writes one twice or scans a group twice, or if two have the same name.
+- Sending a transaction again while its batch is open changes nothing, whatever the order of its
+  lines. One with that name and another priority, or other reads, scans or writes, is refused. Once
+  it's withdrawn or the batch is committed, sending it again is a new request.
 - A batch has no limit on its size, and every cycle is printed whole. The way out of a batch that's
   too large to explain is `withdraw`, which never plans it.
 - `withdraw` takes out everyone it names or nobody, and the rest keep their order of arrival. A name
   that's given twice counts once, at its first place. Anyone may withdraw any transaction.
 - A batch with everyone withdrawn is empty, and keeps its number.
-- Every read is of the records as they were before the batch, wherever its line is. Staleness is
-  judged at the commit, and a version that doesn't exist yet is stale too.
-- Conflicts go by key and not by value, so writing the value that's already there still counts.
+- Every read and scan is of the records as they were before the batch, wherever its line is.
+  Staleness is judged at the commit. A version that doesn't exist yet is stale too, and so is a stamp
+  that no group could have, such as `0:3`.
+- Conflicts go by key and not by value, so writing the value that's already there still counts. So
+  does deleting a missing record from a group that someone else scanned.
 - A read of version 0 is true whenever the record is missing, even if it has existed in between.
+  Likewise a scan isn't made stale by a record that has come and gone.
+- `/` is the group of the keys that begin with a slash. No group holds every record.
+- `list` checks its groups before it looks for the database, and allows odd spaces, as `show` does. A
+  scan never allows one, even if its group is the exact key of a record.
 - Keys are compared byte by byte, and have no @. A value can't be empty, and loses the blanks around
   it. Scripts are UTF-8, with no control characters but tabs outside comments.
 - A line ends with LF or CR LF. Any other line break between two pieces of text is refused, even in a
   comment.
 - A script is refused for its first odd space only if it has no other mistake, and before its names
   are compared with the open batch. That goes for a transaction that's in the batch already, too.
-- A rejection shows one stale read or one cycle, which may not be the only one or the shortest.
+- A rejection shows one stale read, one stale scan or one cycle, which may not be the only one or the
+  shortest. Where a read and a scan would both do, it shows the read.
 - If the disk fails while a change is being saved, all or none of it may be there. `preview` and
   `report` show which.
 - A damaged database is refused and left as it is. Nothing repairs it. A folder that has log.0,
