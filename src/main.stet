@@ -4,12 +4,13 @@ import cli
 import io
 import system
 import ./database { NameTaken }
+import ./groups { Groups }
 import ./planner
 import ./report
 import ./rules
 import ./script
 import ./storage { Store }
-import ./transactions { has_name, has_request }
+import ./transactions { Record, has_name, has_request }
 
 // Collects transactions into batches, and commits each batch in an order that saves those it can.
 data Options { command: Command }
@@ -22,6 +23,7 @@ type Command =
   | commit(database: cli.File)                  // order and commit the open batch
   | report(database: cli.File, Report)          // print again what a commit printed
   | show(database: cli.File, keys: List<Text>)  // print these records, or all, as KEY@VERSION VALUE
+  | list(database: cli.File, groups: Names)     // print these groups, with their stamps and records
 
 type Names = List<Text> where it.size > 0
 
@@ -71,6 +73,7 @@ claim before io.save(_, _, is_durable) { is_durable }
 claim before io.lock(_, _, is_shared) { not is_shared }
 
 data BadKey { key: Text }
+data BadGroup { group: Text }
 data NotCommitted {}
 data NotInBatch { name: Text }
 
@@ -211,12 +214,38 @@ fn show(folder: Path, keys: [Text]) -> Text {
   var output = ""
   for key in if keys.is_empty() { state.records.keys().sorted() } else { copy keys } {
     match state.records.get(key) {
-      some(record) => output.add("{key}@{record.version} {record.value}\n")
+      some(record) => add_record(edit output, key, record)
       none => output.add("{key}@0\n")
     }
   }
 
   output
+}
+
+fn list(folder: Path, names: [Text]) -> Text {
+  var wanted = Groups.new()
+  for group in names {
+    if not script.is_group(group) { fail BadGroup { group } }
+    wanted.add(group)
+  }
+
+  state = storage.read(folder)
+  stamps = wanted.stamps(state.records)
+  contents = wanted.contents(state.records)
+  var output = ""
+  for group in names {
+    output.add("{group}@{stamps[group].text()}\n")
+    for key in contents[group] {
+      output.add("  ")
+      add_record(edit output, key, state.records[key])
+    }
+  }
+
+  output
+}
+
+fn add_record(edit output: Text, key: Str, record: Record) {
+  output.add("{key}@{record.version} {record.value}\n")
 }
 
 fn run(command: Command) -> Text {
@@ -237,6 +266,7 @@ fn run(command: Command) -> Text {
     :report(folder, options) => storage.read_report(folder.path(), options.batch)
       else fail NotCommitted {}
     :show(folder, keys) => show(folder.path(), keys)
+    :list(folder, names) => list(folder.path(), names)
   }
 }
 
@@ -266,6 +296,8 @@ fn main() -> u8 {
         stop(refused, "the open batch has a different transaction named {taken.name}")
       NotInBatch(absent) => stop(refused, "the open batch has no transaction named {absent.name}")
       BadKey(bad) => stop(refused, "\"{bad.key}\" isn't a key, which is one word with no @")
+      BadGroup(bad) =>
+        stop(refused, "\"{bad.group}\" isn't a group, which is like a key and ends with /")
       NotCommitted(_) => stop(refused, "that batch hasn't been committed")
       storage.Fault(:no_database) =>
         stop(cannot_use_files, "there's no database there, and `init` makes one")

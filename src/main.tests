@@ -234,6 +234,7 @@ test "no command uses or changes a database whose head is two or more commits ol
     "report db 1",
     "report db",
     "show db",
+    "list db a/",
   )
   with_database(() => {
     var heads: List<(Int, List<u8>)> = [(0, bytes_of("db/head"))]
@@ -473,6 +474,51 @@ test "any name in the open batch can be withdrawn" with scenarios {
     _ = output_of("submit db", "transaction --help\nend")
     expect output_of("withdraw db -- --help 'cy\u{a0}'")
       == "--help is withdrawn from batch 3.\ncy\u{a0} is withdrawn from batch 3.\n"
+  })
+}
+
+test "`list` prints each group in the order given, with its stamp and its records" with scenarios {
+  with_database(() => {
+    for keys in ["a/b/é a/b/ a/b/c/d a/b/Z", "a/b/c-d", "a/b a/b-annex/9"] {
+      writes = keys.words().map(key => "write {key} is  set\n").join("")
+      _ = output_of("submit db", "transaction setup\n{writes}end")
+      _ = output_of("commit db")
+    }
+
+    _ = output_of("submit db", "transaction waiting\nwrite b/1 v\nend")
+    before = database_files()
+    expect output_of("list db a/b/c/ b/ a/b/ a/b/c/") == """
+      a/b/c/@1:1
+        a/b/c/d@1 is  set
+      b/@0:0
+      a/b/@2:5
+        a/b/@1 is  set
+        a/b/Z@1 is  set
+        a/b/c-d@2 is  set
+        a/b/c/d@1 is  set
+        a/b/é@1 is  set
+      a/b/c/@1:1
+        a/b/c/d@1 is  set
+
+      """
+    expect database_files() == before
+    expect output_of("show db a/ a/b/") == "a/@0\na/b/@1 is  set\n"
+  })
+}
+
+test "`list` names the first argument that isn't a group, and needs a database" with scenarios {
+  with_database(() => {
+    for bad in ["a", "a/b", "", "a@1/", "a b/", "a/@0:0"] {
+      refusal = failure(1, "\"{bad}\" isn't a group, which is like a key and ends with /")
+      for folder in ["db", "typo"] { expect run_command("list {folder} a/ '{bad}' z") == refusal }
+    }
+
+    expect run_command("list db").exit_code == 2
+    expect run_command("list typo a/")
+      == failure(2, "there's no database there, and `init` makes one")
+
+    scenarios.write_file("db/head", "scribble")
+    expect run_command("list db a/") == damaged("head")
   })
 }
 

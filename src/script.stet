@@ -78,6 +78,8 @@ pub fn is_key(text: Str) -> Bool {
   not text.is_empty() and text.chars.all(c => c is not ' ' | '@' and not c.is_unsafe_to_print())
 }
 
+pub fn is_group(text: Str) -> Bool { is_key(text) and text.ends_with("/") }
+
 fn Parser.read_line(edit self, bytes: [u8]) {
   line = (bytes.utf8() else fail Problem.not_utf8).trim()
   if line.chars.any(c => is_other_line_ending(c)) { fail Problem.bad_line_ending }

@@ -6,6 +6,11 @@ pub type Version = Size
 pub data Record { value: Text, version: Version }
 pub type Records = Map<Text, Record>
 
+// The highest version among a group's records, and how many they are.
+pub data Stamp { version: Version, count: Size }
+
+pub fn Stamp.text(self) -> Text { "{@version}:{@count}" }
+
 pub type Write = set(Text) | delete
 
 // `reads` has the version of each record that its author saw. The database fills in
