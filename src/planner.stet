@@ -3,6 +3,7 @@ import ./conflicts { Conflicts }
 import ./cycles { Admissions }
 import ./ordering
 import ./rules { Plan, Verdict }
+import ./survey { Survey }
 import ./transactions { Records, Transaction }
 
 pub fn choose(records: Records, batch: [Transaction]) -> Plan {
@@ -16,11 +17,15 @@ pub fn choose(records: Records, batch: [Transaction]) -> Plan {
 // Transactions are admitted from the highest standing down, and none is ever put out again. So
 // each cycle that rejects one still stands at the end.
 fn propose(records: Records, batch: [Transaction]) -> Plan {
+  scanned = Survey.of(records, batch)
   var verdicts = List<Verdict?>.filled(batch.size, none), candidates = List<Size>()
   for index, transaction in batch {
-    match transaction.stale_read(records) {
-      some(key) => verdicts[index] = :stale(key)
-      none => candidates.push(index)
+    if transaction.stale_read(records) is some(key) {
+      verdicts[index] = :stale(key)
+    } else if scanned.stale_scan(transaction) is some(group) {
+      verdicts[index] = :stale_scan(group)
+    } else {
+      candidates.push(index)
     }
   }
 

@@ -1,6 +1,6 @@
 import random
 import ./rules { Plan }
-import ./samples { change, sample_records }
+import ./samples { change, sample_records, scanner }
 import ./transactions { Transaction }
 
 fn plan_for(batch: [Transaction]) -> Plan { choose(sample_records(), batch) }
@@ -31,6 +31,12 @@ test "a record that was read as missing is stale once it exists, and the other w
   ]
 
   expect plan_for(batch).verdicts == [:accepted(0), :stale("a"), :stale("new")]
+}
+
+test "a scan is stale just when either part of its stamp is different" {
+  (version, count) = (each(0..=3), each(0..=4))
+  expect plan_for([scanner("ana", "g/", "", version, count)]).verdicts
+    == [if version == 2 and count == 3 { :accepted(0) } else { :stale_scan("g/") }]
 }
 
 fn rival(priority: Int, past_rejections: Size) -> Transaction {

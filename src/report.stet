@@ -1,21 +1,24 @@
 // Describes a plan: the chosen order, and the reason for each rejection.
 import ./rules { Plan, is_fresh, must_precede }
+import ./survey { Survey }
 import ./transactions { Records, Transaction, version_of }
 import ./wording
 
 // `records` are as they were before the batch.
 pub fn describe(title: Str, records: Records, batch: [Transaction], plan: Plan) -> Text {
+  spec surveyed = Survey.of(records, batch)
   claim result.bytes
-    == wording.summary(title, batch, plan, passes_first_come(records, batch))
-      + wording.order(batch, plan, passes_first_come(records, batch))
-      + wording.rejections(records, batch, plan)
+    == wording.summary(title, batch, plan, passes_first_come(records, surveyed, batch))
+      + wording.order(batch, plan, passes_first_come(records, surveyed, batch))
+      + wording.rejections(records, surveyed, batch, plan)
 
-  passes = passes_first_come(records, batch)
+  scanned = Survey.of(records, batch)
+  passes = passes_first_come(records, scanned, batch)
   rejected_count = batch.size - plan.order.size
   var text = "{title}: {plan.order.size} accepted, {rejected_count} rejected."
   text.add(" First-come validation would accept {passes.count(has_passed => has_passed)}.\n")
   add_order(edit text, batch, plan, passes)
-  add_rejections(edit text, records, batch, plan)
+  add_rejections(edit text, records, scanned, batch, plan)
   text
 }
 
@@ -29,21 +32,29 @@ fn add_order(edit text: Text, batch: [Transaction], plan: Plan, passes: [Bool]) 
   }
 }
 
-fn add_rejections(edit text: Text, records: Records, batch: [Transaction], plan: Plan) {
-  claim text.bytes == (old text).bytes + wording.rejections(records, batch, plan)
+fn add_rejections(
+  edit text: Text,
+  records: Records,
+  scanned: Survey,
+  batch: [Transaction],
+  plan: Plan,
+) {
+  claim text.bytes == (old text).bytes + wording.rejections(records, scanned, batch, plan)
 
   if plan.order.size < batch.size { text.add("\nRejected:\n") }
   for index, verdict in plan.verdicts {
     match verdict {
       :accepted(_) => {}
       :stale(key) => add_stale_read(edit text, records, batch[index], key)
+      :stale_scan(group) => add_stale_scan(edit text, scanned, batch[index], group)
       :cycle(ring) => add_cycle(edit text, batch, ring)
     }
   }
 }
 
 // Which transactions an engine would accept if it validated each one as it arrived.
-fn passes_first_come(records: Records, batch: [Transaction]) -> List<Bool> {
+fn passes_first_come(records: Records, scanned: Survey, batch: [Transaction]) -> List<Bool> {
+  proved require scanned.has_stamps_of(records, batch)
   claim result.size == batch.size and every index, has_passed in result {
     has_passed == is_valid_on_arrival(records, batch, result, index)
   }
@@ -61,6 +72,7 @@ fn passes_first_come(records: Records, batch: [Transaction]) -> List<Bool> {
     }
 
     is_valid = transaction.stale_read(records) is none
+      and scanned.stale_scan(transaction) is none
       and not transaction.reads.any((key, _) => written.has(key))
     prove is_valid == is_valid_on_arrival(records, batch, passes, index)
     passes.push(is_valid)
@@ -71,7 +83,7 @@ fn passes_first_come(records: Records, batch: [Transaction]) -> List<Bool> {
   passes
 }
 
-// Its reads are fresh, and no earlier arrival that passed overwrites one.
+// Its reads and scans are fresh, and no earlier arrival that passed overwrites one.
 spec fn is_valid_on_arrival(
   records: Records,
   batch: [Transaction],
@@ -91,6 +103,13 @@ fn add_stale_read(edit text: Text, records: Records, transaction: Transaction, k
 
   text.add("  {transaction.name} is stale: it read {key}@{transaction.reads[key]},")
   text.add(" which is now {key}@{version_of(records, key)}\n")
+}
+
+fn add_stale_scan(edit text: Text, scanned: Survey, transaction: Transaction, group: Str) {
+  claim text.bytes == (old text).bytes + wording.stale_scan(scanned, transaction, group)
+
+  text.add("  {transaction.name} is stale: it scanned {group}@{transaction.scans[group].text()},")
+  text.add(" which is now {group}@{scanned.stamps[group].text()}\n")
 }
 
 fn add_cycle(edit text: Text, batch: [Transaction], ring: [Size]) {

@@ -1,5 +1,5 @@
 import ./planner
-import ./samples { change, sample_records }
+import ./samples { change, sample_records, scanner }
 import ./transactions { Transaction }
 
 fn report_on(batch: [Transaction]) -> Text {
@@ -27,6 +27,16 @@ test "gives the order, marks who was saved, and explains each rejection" {
         ben (priority 2) read b, which ana writes
         ana (priority 0 + 1 past rejection) read a, which cy writes
       di is stale: it read moved@1, which is now moved@2
+
+    """
+}
+
+test "a stale scan shows both stamps, and fails first-come validation too" {
+  expect report_on([scanner("ana", "g/", "a", 1, 4)]) == """
+    Batch 3: 0 accepted, 1 rejected. First-come validation would accept 0.
+
+    Rejected:
+      ana is stale: it scanned g/@1:4, which is now g/@2:3
 
     """
 }

@@ -1,10 +1,13 @@
 // What makes a plan for a batch right, and the check that every plan has to pass. A transaction is
 // known by its index in the batch, which is in order of arrival.
+import ./groups { is_stamp }
+import ./survey { Survey }
 import ./transactions { Records, Transaction, version_of }
 
 pub type Verdict =
   | accepted(place: Size)    // where it is in the chosen order
   | stale(key: Text)         // a record that it read and that has changed since
+  | stale_scan(group: Text)  // a group that it scanned and that has changed since
   | cycle(ring: List<Size>)  // itself, and then the accepted transactions that lead back to it
 
 pub data Plan { order: List<Size>, verdicts: List<Verdict> }
@@ -16,7 +19,8 @@ pub spec fn is_current(records: Records, key: Str, version: Int) -> Bool {
 }
 
 pub spec fn is_fresh(records: Records, transaction: Transaction) -> Bool {
-  every key, version in transaction.reads { is_current(records, key, version) }
+  (every key, version in transaction.reads { is_current(records, key, version) })
+    and every group, stamp in transaction.scans { is_stamp(records, group, stamp) }
 }
 
 pub spec fn must_precede(batch: [Transaction], reader: Size, writer: Size) -> Bool {
@@ -55,12 +59,22 @@ pub spec fn is_complete(batch: [Transaction], plan: Plan) -> Bool {
 
 // Whatever a transaction read was current before the batch, and nobody ahead of it writes that.
 pub spec fn keeps_reads_true(records: Records, batch: [Transaction], order: [Size]) -> Bool {
-  (every index in order { index < batch.size and is_fresh(records, batch[index]) })
+  (every index in order {
+    index < batch.size and every key, seen in batch[index].reads { is_current(records, key, seen) }
+  })
     and every place in 0..order.size {
       every earlier in 0..place {
         every key, _ in batch[order[place]].reads { not batch[order[earlier]].writes.has(key) }
       }
     }
+}
+
+// Each group that a transaction scanned had that stamp before the batch.
+pub spec fn keeps_scans_true(records: Records, batch: [Transaction], order: [Size]) -> Bool {
+  every index in order {
+    index < batch.size
+      and every group, seen in batch[index].scans { is_stamp(records, group, seen) }
+  }
 }
 
 // The others in the ring are all accepted, and all outrank the loser.
@@ -74,6 +88,8 @@ pub spec fn is_justified(records: Records, batch: [Transaction], plan: Plan, ind
   index < batch.size and index < plan.verdicts.size and match plan.verdicts[index] {
     :accepted(_) => true
     :stale(key) => batch[index].reads.get(key) is some(seen) and not is_current(records, key, seen)
+    :stale_scan(group) =>
+      batch[index].scans.get(group) is some(seen) and not is_stamp(records, group, seen)
     :cycle(ring) => is_lost_cycle(batch, plan.order, index, ring)
   }
 }
@@ -81,6 +97,7 @@ pub spec fn is_justified(records: Records, batch: [Transaction], plan: Plan, ind
 pub spec fn is_sound(records: Records, batch: [Transaction], plan: Plan) -> Bool {
   is_complete(batch, plan)
     and keeps_reads_true(records, batch, plan.order)
+    and keeps_scans_true(records, batch, plan.order)
     and every index in 0..batch.size { is_justified(records, batch, plan, index) }
 }
 
@@ -90,12 +107,17 @@ pub fn check(records: Records, batch: [Transaction], plan: Plan) -> Bool {
   claim result == is_sound(records, batch, plan)
 
   if not check_places(batch, plan) or not check_reads(records, batch, plan.order) { return false }
+
+  scanned = Survey.of(records, batch)
+  if not check_scans(scanned, batch, plan.order) { return false }
   for index, verdict in plan.verdicts {
     invariant every done in 0..index { is_justified(records, batch, plan, done) }
 
     has_evidence = match verdict {
       :accepted(_) => true
       :stale(key) => batch[index].reads.get(key) is some(seen) and seen != version_of(records, key)
+      :stale_scan(group) =>
+        batch[index].scans.get(group) is some(seen) and seen != scanned.stamps[group]
       :cycle(ring) => check_ring(batch, plan, index, ring)
     }
 
@@ -142,6 +164,10 @@ fn check_reads(records: Records, batch: [Transaction], order: [Size]) -> Bool {
   }
 
   true
+}
+
+fn check_scans(scanned: Survey, batch: [Transaction], order: [Size]) -> Bool {
+  order.all(index => scanned.stale_scan(batch[index]) is none)
 }
 
 fn check_ring(batch: [Transaction], plan: Plan, loser: Size, ring: [Size]) -> Bool {

@@ -1,4 +1,4 @@
-import ./samples { change, sample_records }
+import ./samples { change, sample_records, scanner }
 import ./transactions { Transaction }
 
 fn passes(batch: [Transaction], order: [Size], verdicts: [Verdict]) -> Bool {
@@ -25,6 +25,14 @@ test "a stale read has to be rejected, and has to be stale" {
   expect passes(batch, [], [:stale("moved")])
   expect not passes(batch, [0], [:accepted(0)])
   expect not passes(batch, [], [:stale(each("a", "b"))])
+}
+
+test "a stale scan has to be rejected, and has to be stale" {
+  batch = [scanner("late", "empty/ g/", "b")]
+  expect passes(batch, [], [:stale_scan("g/")])
+  expect not passes(batch, [0], [:accepted(0)])
+  expect not passes(batch, [], [:stale_scan(each("empty/", "other/"))])
+  expect not passes(batch, [], [:stale("g/")])
 }
 
 test "a cycle has to be real, and lost to accepted transactions that outrank the loser" {

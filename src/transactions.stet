@@ -13,19 +13,24 @@ pub fn Stamp.text(self) -> Text { "{@version}:{@count}" }
 
 pub type Write = set(Text) | delete
 
-// `reads` has the version of each record that its author saw. The database fills in
-// `past_rejections` when the transaction joins a batch.
+// `reads` has the version of each record that its author saw, and `scans` the stamp of each group.
+// The database fills in `past_rejections` when the transaction joins a batch.
 pub data Transaction {
   name: Text,
   priority: Int = 0,
   reads: Map<Text, Version> = Map(),
+  scans: Map<Text, Stamp> = Map(),
   writes: Map<Text, Write> = Map(),
   past_rejections: Size = 0,
 }
 
 // They agree in all that a script can say.
 pub spec fn is_same_request(a: Transaction, b: Transaction) -> Bool {
-  a.name == b.name and a.priority == b.priority and a.reads == b.reads and a.writes == b.writes
+  a.name == b.name
+    and a.priority == b.priority
+    and a.reads == b.reads
+    and a.scans == b.scans
+    and a.writes == b.writes
 }
 
 pub spec fn has_request(batch: [Transaction], sent: Transaction) -> Bool {

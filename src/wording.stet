@@ -2,6 +2,7 @@
 // the plan's rules through to the text: no place in the order, no rejection and no member of a
 // cycle is left out, added or moved.
 import ./rules { Plan }
+import ./survey { Survey }
 import ./transactions { Records, Transaction }
 
 // `passes` says which transactions first-come validation would accept.
@@ -23,16 +24,32 @@ pub spec fn place_line(batch: [Transaction], plan: Plan, passes: [Bool], place: 
   "  {place + 1}. {accepted.name}{remark}\n".bytes
 }
 
-pub spec fn rejections(records: Records, batch: [Transaction], plan: Plan) -> [u8] {
+pub spec fn rejections(
+  records: Records,
+  scanned: Survey,
+  batch: [Transaction],
+  plan: Plan,
+) -> [u8] {
   heading = if plan.order.size < batch.size { "\nRejected:\n" } else { "" }
-  heading.bytes
-    + range_list(0, plan.verdicts.size).flat_map(index => rejection(records, batch, plan, index))
+  heading.bytes + range_list(0, plan.verdicts.size)
+    .flat_map(index => rejection(records, scanned, batch, plan, index))
 }
 
-pub spec fn rejection(records: Records, batch: [Transaction], plan: Plan, index: Int) -> [u8] {
+pub spec fn rejection(
+  records: Records,
+  scanned: Survey,
+  batch: [Transaction],
+  plan: Plan,
+  index: Int,
+) -> [u8] {
   match plan.verdicts.get(index) {
     some(:stale(key)) => if batch.get(index) is some(late) {
       stale_read(records, late, key)
+    } else {
+      []
+    }
+    some(:stale_scan(group)) => if batch.get(index) is some(late) {
+      stale_scan(scanned, late, group)
     } else {
       []
     }
@@ -45,6 +62,14 @@ pub spec fn stale_read(records: Records, late: Transaction, key: Str) -> [u8] {
   seen = late.reads.get(key) else return []
   current = if records.get(key) is some(record) { record.version } else { 0 }
   "  {late.name} is stale: it read {key}@{seen}, which is now {key}@{current}\n".bytes
+}
+
+// By its own claim, `Survey.of` gives each scanned group's true stamp.
+pub spec fn stale_scan(scanned: Survey, late: Transaction, group: Str) -> [u8] {
+  seen = late.scans.get(group) else return []
+  current = scanned.stamps.get(group) else return []
+  "  {late.name} is stale: it scanned {group}@{seen.version}:{seen.count},".bytes
+    + " which is now {group}@{current.version}:{current.count}\n".bytes
 }
 
 // The first line goes all the way around the ring, and then each link has a line of its own.
