@@ -4,14 +4,18 @@
 // so each record that's written is a node too. A reader leads to the record, and the record leads
 // to its writers. One who reads and writes a record then leads back to itself, which is no
 // conflict.
+//
+// A scanned group gets a node of the same kind, between its scanners and all who write in it. So
+// to those who use the graph, it's one more record.
 import graph { Graph }
+import ./survey { Survey }
 import ./transactions { Transaction }
 
 // The first nodes are the batch's transactions, and the rest are records.
 pub data Conflicts { transaction_count: Size, forward: Graph, backward: Graph }
 
 // Only the `members` of the batch get edges.
-pub fn Conflicts.of(batch: [Transaction], members: [Size]) -> Conflicts {
+pub fn Conflicts.of(scanned: Survey, batch: [Transaction], members: [Size]) -> Conflicts {
   var record_nodes = Map<Text, Int>(), edges = List<(Int, Int)>()
   for writer in members {
     for key, _ in batch[writer].writes {
@@ -26,7 +30,22 @@ pub fn Conflicts.of(batch: [Transaction], members: [Size]) -> Conflicts {
     }
   }
 
-  forward = graph_of(batch.size + record_nodes.size, edges)
+  // These are kept apart from the records, since a record's key may be a group's name.
+  var group_nodes = Map<Text, Int>()
+  for writer in members {
+    for group, _ in scanned.written[writer] {
+      unused_node = batch.size + record_nodes.size + group_nodes.size
+      edges.push((group_nodes.get_or_insert(group, unused_node), writer))
+    }
+  }
+
+  for scanner in members {
+    for group, _ in batch[scanner].scans {
+      if group_nodes.get(group) is some(node) { edges.push((scanner, node)) }
+    }
+  }
+
+  forward = graph_of(batch.size + record_nodes.size + group_nodes.size, edges)
   Conflicts { transaction_count: batch.size, backward: forward.reversed(), forward }
 }
 

@@ -1,11 +1,13 @@
 import ./conflicts { Conflicts }
 import ./samples { change }
+import ./survey { Survey }
 import ./transactions { Transaction }
 
 // Tries them in order of arrival, and returns the cycles that were found.
 fn cycles_in(batch: [Transaction]) -> List<List<Size>> {
   everyone = List<Size>.filled_by(batch.size, index => index)
-  var admissions = Admissions.new(Conflicts.of(batch, everyone)), rings = List<List<Size>>()
+  conflicts = Conflicts.of(Survey.of(Map(), batch), batch, everyone)
+  var admissions = Admissions.new(conflicts), rings = List<List<Size>>()
   for candidate in everyone {
     if admissions.admit_or_find_cycle(candidate) is some(ring) { rings.push(ring) }
   }

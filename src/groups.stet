@@ -1,7 +1,11 @@
 // Groups of records, and the stamps that show whether a group has changed.
-import ./transactions { Records, Stamp }
+import ./transactions { Records, Stamp, Transaction }
 
 pub spec fn holds(group: Str, key: Str) -> Bool { group.ends_with("/") and key.starts_with(group) }
+
+pub spec fn writes_in(writer: Transaction, group: Str) -> Bool {
+  any key, _ in writer.writes { holds(group, key) }
+}
 
 // It gives the highest version among the group's records, or 0, and how many they are.
 pub spec fn is_stamp(records: Records, group: Str, stamp: Stamp) -> Bool {
@@ -27,6 +31,7 @@ pub fn Groups.add(edit self, group: Str) {
 
 // Returns those that hold the key, from the widest to the narrowest.
 pub fn Groups.holding(self, key: Str) -> List<Str> {
+  from key
   claim every group: Text {
     result.has(group) == (@names.has(group) and holds(group, key))
   }

@@ -29,7 +29,7 @@ fn propose(records: Records, batch: [Transaction]) -> Plan {
     }
   }
 
-  conflicts = Conflicts.of(batch, candidates)
+  conflicts = Conflicts.of(scanned, batch, candidates)
   candidates.sort_by(index => -batch[index].standing())  // A tie stays in order of arrival.
   var admissions = Admissions.new(conflicts)
   for index in candidates {

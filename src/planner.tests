@@ -39,6 +39,22 @@ test "a scan is stale just when either part of its stamp is different" {
     == [if version == 2 and count == 3 { :accepted(0) } else { :stale_scan("g/") }]
 }
 
+test "scanning groups inside each other, and writing there, is a cycle only with someone else" {
+  editor = scanner("editor", "x/ x/y/", "x/y/1 x/y/2 x/y/")
+  expect plan_for([change("writer", "", "x/y/3"), editor, scanner("looker", "x/y/", "")]).order
+    == [2, 1, 0]
+  expect plan_for([editor, scanner("rival", "x/y/", "x/3")]).verdicts
+    == [:accepted(0), :cycle([1, 0])]
+}
+
+test "reading the record that has a group's name isn't scanning the group" {
+  reader = Transaction { name: "reader", reads: Map.of_pairs([("x/", 0)]) }
+  expect plan_for([change("writer", "", "x/1"), scanner("scanner", "x/", ""), reader]).order
+    == [1, 0, 2]
+  expect plan_for([change("writer", "", "x/"), scanner("scanner", "x/", ""), reader]).order
+    == [1, 2, 0]
+}
+
 fn rival(priority: Int, past_rejections: Size) -> Transaction {
   Transaction { ..change("rival", "a", "a", priority), past_rejections }
 }

@@ -47,19 +47,19 @@ fn add_rejections(
       :accepted(_) => {}
       :stale(key) => add_stale_read(edit text, records, batch[index], key)
       :stale_scan(group) => add_stale_scan(edit text, scanned, batch[index], group)
-      :cycle(ring) => add_cycle(edit text, batch, ring)
+      :cycle(ring) => add_cycle(edit text, scanned, batch, ring)
     }
   }
 }
 
 // Which transactions an engine would accept if it validated each one as it arrived.
 fn passes_first_come(records: Records, scanned: Survey, batch: [Transaction]) -> List<Bool> {
-  proved require scanned.has_stamps_of(records, batch)
+  proved require scanned.has_stamps_of(records, batch) and scanned.has_writes_of(batch)
   claim result.size == batch.size and every index, has_passed in result {
     has_passed == is_valid_on_arrival(records, batch, result, index)
   }
 
-  var written = Set<Text>(), passes = List<Bool>()
+  var written = Set<Text>(), written_groups = Set<Text>(), passes = List<Bool>()
   for index, transaction in batch {
     invariant passes.size == index
     invariant every key: Text {
@@ -74,10 +74,12 @@ fn passes_first_come(records: Records, scanned: Survey, batch: [Transaction]) ->
     is_valid = transaction.stale_read(records) is none
       and scanned.stale_scan(transaction) is none
       and not transaction.reads.any((key, _) => written.has(key))
+      and not transaction.scans.any((group, _) => written_groups.has(group))
     prove is_valid == is_valid_on_arrival(records, batch, passes, index)
     passes.push(is_valid)
     if not is_valid { continue }
     for key, _ in transaction.writes { written.add(key) }
+    for group, _ in scanned.written[index] { written_groups.add(group) }
   }
 
   passes
@@ -112,11 +114,11 @@ fn add_stale_scan(edit text: Text, scanned: Survey, transaction: Transaction, gr
   text.add(" which is now {group}@{scanned.stamps[group].text()}\n")
 }
 
-fn add_cycle(edit text: Text, batch: [Transaction], ring: [Size]) {
-  claim text.bytes == (old text).bytes + wording.cycle(batch, ring)
+fn add_cycle(edit text: Text, scanned: Survey, batch: [Transaction], ring: [Size]) {
+  claim text.bytes == (old text).bytes + wording.cycle(scanned, batch, ring)
 
   add_ring(edit text, batch, ring)
-  for at in 0..ring.size { add_link(edit text, batch, ring, at) }
+  for at in 0..ring.size { add_link(edit text, scanned, batch, ring, at) }
 }
 
 fn add_ring(edit text: Text, batch: [Transaction], ring: [Size]) {
@@ -128,13 +130,21 @@ fn add_ring(edit text: Text, batch: [Transaction], ring: [Size]) {
   text.add("{loser}\n")
 }
 
-fn add_link(edit text: Text, batch: [Transaction], ring: [Size], at: Size) {
-  claim text.bytes == (old text).bytes + wording.link_line(batch, ring, at)
+fn add_link(edit text: Text, scanned: Survey, batch: [Transaction], ring: [Size], at: Size) {
+  claim text.bytes == (old text).bytes + wording.link_line(scanned, batch, ring, at)
 
+  next = ring[(at + 1) % ring.size]
   reader = batch[ring[at]]
-  writer = batch[ring[(at + 1) % ring.size]]
-  key = reader.read_overwritten_by(writer) else panic("the plan's cycles have been checked")
-  text.add("    {reader.name} ({standing(reader)}) read {key}, which {writer.name} writes\n")
+  writer = batch[next]
+  if reader.read_overwritten_by(writer) is some(key) {
+    text.add("    {reader.name} ({standing(reader)}) read {key}, which {writer.name} writes\n")
+    return
+  }
+
+  (group, key) = scanned.overwritten_scan(batch, ring[at], next)
+    else panic("the plan's cycles have been checked")
+  text.add("    {reader.name} ({standing(reader)}) scanned {group},")
+  text.add(" where {writer.name} writes {key}\n")
 }
 
 fn standing(transaction: Transaction) -> Text {

@@ -41,6 +41,23 @@ test "a stale scan shows both stamps, and fails first-come validation too" {
     """
 }
 
+test "a cycle may mix reads and scans, and a scanner can be saved from first-come validation" {
+  batch = [change("ana", "a", "b x/y/1"), scanner("ben", "w/ x/", "a"), scanner("cy", "x/y/", "")]
+  expect report_on(batch) == """
+    Batch 3: 2 accepted, 1 rejected. First-come validation would accept 1.
+
+    Order:
+      1. cy (first-come would reject it)
+      2. ana
+
+    Rejected:
+      ben would close a cycle: ben -> ana -> ben
+        ben (priority 0) scanned x/, where ana writes x/y/1
+        ana (priority 0) read a, which ben writes
+
+    """
+}
+
 test "leaves out a section that would be empty" {
   expect not report_on([change("ana", "a", "a")]).contains("Rejected:")
   expect not report_on([change("di", "moved", "a")]).contains("Order:")

@@ -1,6 +1,6 @@
 // What makes a plan for a batch right, and the check that every plan has to pass. A transaction is
 // known by its index in the batch, which is in order of arrival.
-import ./groups { is_stamp }
+import ./groups { is_stamp, writes_in }
 import ./survey { Survey }
 import ./transactions { Records, Transaction, version_of }
 
@@ -27,7 +27,8 @@ pub spec fn must_precede(batch: [Transaction], reader: Size, writer: Size) -> Bo
   reader < batch.size
     and writer < batch.size
     and reader != writer
-    and any key, _ in batch[reader].reads { batch[writer].writes.has(key) }
+    and ((any key, _ in batch[reader].reads { batch[writer].writes.has(key) })
+      or any group, _ in batch[reader].scans { writes_in(batch[writer], group) })
 }
 
 pub spec fn is_cycle(batch: [Transaction], ring: [Size]) -> Bool {
@@ -69,12 +70,18 @@ pub spec fn keeps_reads_true(records: Records, batch: [Transaction], order: [Siz
     }
 }
 
-// Each group that a transaction scanned had that stamp before the batch.
+// Each group that a transaction scanned had that stamp before the batch, and nobody ahead of it
+// writes there.
 pub spec fn keeps_scans_true(records: Records, batch: [Transaction], order: [Size]) -> Bool {
-  every index in order {
+  (every index in order {
     index < batch.size
       and every group, seen in batch[index].scans { is_stamp(records, group, seen) }
-  }
+  })
+    and every place in 0..order.size {
+      every earlier in 0..place {
+        every group, _ in batch[order[place]].scans { not writes_in(batch[order[earlier]], group) }
+      }
+    }
 }
 
 // The others in the ring are all accepted, and all outrank the loser.
@@ -109,7 +116,7 @@ pub fn check(records: Records, batch: [Transaction], plan: Plan) -> Bool {
   if not check_places(batch, plan) or not check_reads(records, batch, plan.order) { return false }
 
   scanned = Survey.of(records, batch)
-  if not check_scans(scanned, batch, plan.order) { return false }
+  if not check_scans(records, scanned, batch, plan.order) { return false }
   for index, verdict in plan.verdicts {
     invariant every done in 0..index { is_justified(records, batch, plan, done) }
 
@@ -118,7 +125,7 @@ pub fn check(records: Records, batch: [Transaction], plan: Plan) -> Bool {
       :stale(key) => batch[index].reads.get(key) is some(seen) and seen != version_of(records, key)
       :stale_scan(group) =>
         batch[index].scans.get(group) is some(seen) and seen != scanned.stamps[group]
-      :cycle(ring) => check_ring(batch, plan, index, ring)
+      :cycle(ring) => check_ring(scanned, batch, plan, index, ring)
     }
 
     if not has_evidence { return false }
@@ -166,12 +173,30 @@ fn check_reads(records: Records, batch: [Transaction], order: [Size]) -> Bool {
   true
 }
 
-fn check_scans(scanned: Survey, batch: [Transaction], order: [Size]) -> Bool {
-  order.all(index => scanned.stale_scan(batch[index]) is none)
+fn check_scans(records: Records, scanned: Survey, batch: [Transaction], order: [Size]) -> Bool {
+  proved require scanned.has_stamps_of(records, batch) and scanned.has_writes_of(batch)
+  claim result == keeps_scans_true(records, batch, order)
+
+  var written = Set<Text>()
+  for index in order {
+    for group, seen in batch[index].scans {
+      if written.has(group) or scanned.stamps[group] != seen { return false }
+    }
+
+    for group, _ in scanned.written[index] { written.add(group) }
+  }
+
+  true
 }
 
-fn check_ring(batch: [Transaction], plan: Plan, loser: Size, ring: [Size]) -> Bool {
-  proved require is_complete(batch, plan)
+fn check_ring(
+  scanned: Survey,
+  batch: [Transaction],
+  plan: Plan,
+  loser: Size,
+  ring: [Size],
+) -> Bool {
+  proved require is_complete(batch, plan) and scanned.has_writes_of(batch)
   claim result == is_lost_cycle(batch, plan.order, loser, ring)
 
   if ring.first() != loser { return false }
@@ -179,14 +204,17 @@ fn check_ring(batch: [Transaction], plan: Plan, loser: Size, ring: [Size]) -> Bo
     winner = ring[at]
     if plan.verdicts.get(winner) is not some(:accepted(_)) { return false }
     if (batch[winner].standing(), loser) <= (batch[loser].standing(), winner) { return false }
-    if not check_link(batch, ring[at - 1], winner) { return false }
+    if not check_link(scanned, batch, ring[at - 1], winner) { return false }
   }
 
-  check_link(batch, ring[ring.size - 1], loser)
+  check_link(scanned, batch, ring[ring.size - 1], loser)
 }
 
-fn check_link(batch: [Transaction], reader: Size, writer: Size) -> Bool {
+fn check_link(scanned: Survey, batch: [Transaction], reader: Size, writer: Size) -> Bool {
+  proved require scanned.has_writes_of(batch)
   claim result == must_precede(batch, reader, writer)
 
-  reader != writer and batch[reader].read_overwritten_by(batch[writer]) is not none
+  reader != writer
+    and (batch[reader].read_overwritten_by(batch[writer]) is not none
+      or scanned.overwritten_scan(batch, reader, writer) is not none)
 }

@@ -11,6 +11,13 @@ test "a reader has to come before whoever overwrites its read" {
   expect not passes(batch, [0, 1], [:accepted(0), :accepted(1)])
 }
 
+test "a scanner has to come before every other who writes in its group" {
+  batch = [change("writer", "", "x/y/z"), scanner("scanner", "x/", "x/own")]
+  expect passes(batch, [1, 0], [:accepted(1), :accepted(0)])
+  expect not passes(batch, [0, 1], [:accepted(0), :accepted(1)])
+  expect not passes(batch, [0], [:accepted(0), :cycle([1, 0])])
+}
+
 test "the order and the verdicts have to agree, and cover everyone" {
   batch = [change("ana", "", "a"), change("ben", "", "b")]
   expect passes([], [], [])

@@ -63,19 +63,26 @@ pub fn Transaction.stale_read(self, records: Records) -> Str? {
   none
 }
 
-// Returns a record that this transaction read and `writer` overwrites. It goes through the smaller
-// side, since one large transaction can be in a great many cycles.
+// Returns a record that this transaction read and `writer` overwrites.
 pub fn Transaction.read_overwritten_by(self, writer: Transaction) -> Str? {
   claim (result is not none) == any key, _ in @reads { writer.writes.has(key) }
   claim if result is some(key) { @reads.has(key) and writer.writes.has(key) }
 
-  if @reads.size <= writer.writes.size {
-    for key, _ in @reads {
-      if writer.writes.has(key) { return key }
+  shared_key(@reads, writer.writes)
+}
+
+// It goes through the smaller side, since one large transaction can be in a great many cycles.
+pub fn shared_key<A, B>(seen: Map<Text, A>, written: Map<Text, B>) -> Str? {
+  claim (result is not none) == any key, _ in seen { written.has(key) }
+  claim if result is some(key) { seen.has(key) and written.has(key) }
+
+  if seen.size <= written.size {
+    for key, _ in seen {
+      if written.has(key) { return key }
     }
   } else {
-    for key, _ in writer.writes {
-      if @reads.has(key) { return key }
+    for key, _ in written {
+      if seen.has(key) { return key }
     }
   }
 

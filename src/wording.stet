@@ -53,7 +53,7 @@ pub spec fn rejection(
     } else {
       []
     }
-    some(:cycle(ring)) => cycle(batch, ring)
+    some(:cycle(ring)) => cycle(scanned, batch, ring)
     some(:accepted(_)) | none => []
   }
 }
@@ -73,8 +73,9 @@ pub spec fn stale_scan(scanned: Survey, late: Transaction, group: Str) -> [u8] {
 }
 
 // The first line goes all the way around the ring, and then each link has a line of its own.
-pub spec fn cycle(batch: [Transaction], ring: [Size]) -> [u8] {
-  ring_line(batch, ring) + range_list(0, ring.size).flat_map(at => link_line(batch, ring, at))
+pub spec fn cycle(scanned: Survey, batch: [Transaction], ring: [Size]) -> [u8] {
+  ring_line(batch, ring)
+    + range_list(0, ring.size).flat_map(at => link_line(scanned, batch, ring, at))
 }
 
 pub spec fn ring_line(batch: [Transaction], ring: [Size]) -> [u8] {
@@ -85,14 +86,20 @@ pub spec fn ring_line(batch: [Transaction], ring: [Size]) -> [u8] {
 }
 
 // By its own claim, `read_overwritten_by` gives a record that the one read and the other writes.
-pub spec fn link_line(batch: [Transaction], ring: [Size], at: Int) -> [u8] {
+// Likewise `overwritten_scan` gives a group that the one scanned, and a key that the other writes
+// there.
+pub spec fn link_line(scanned: Survey, batch: [Transaction], ring: [Size], at: Int) -> [u8] {
   if not 0 <= at < ring.size { return [] }
   reader = batch.get(ring[at]) else return []
-  writer = batch.get(ring.get(at + 1) else ring[0]) else return []
-  key = reader.read_overwritten_by(writer) else return []
-  "    {reader.name} (".bytes
-    + standing(reader)
-    + ") read {key}, which {writer.name} writes\n".bytes
+  next = ring.get(at + 1) else ring[0]
+  writer = batch.get(next) else return []
+  start = "    {reader.name} (".bytes + standing(reader)
+  if reader.read_overwritten_by(writer) is some(key) {
+    return start + ") read {key}, which {writer.name} writes\n".bytes
+  }
+
+  (group, key) = scanned.overwritten_scan(batch, ring[at], next) else return []
+  start + ") scanned {group}, where {writer.name} writes {key}\n".bytes
 }
 
 pub spec fn standing(member: Transaction) -> [u8] {
