@@ -89,6 +89,14 @@ test "a database from an earlier build opens, with its reports and its open batc
   })
 }
 
+test "an earlier build's records can be listed and scanned at once" with scenarios {
+  with_old_database(() => {
+    expect output_of("list db scene/").starts_with("scene/@2:2\n  scene/12@1 09:00 on the rooftop")
+    _ = output_of("submit db", "transaction di\nscan scene/@2:2\nscan cast/@0:0\nend")
+    expect output_of("commit db").contains("  1. di (first-come would reject it)\n  2. ben\n")
+  })
+}
+
 test "a submitted transaction joins the open batch, and changes no record yet" with scenarios {
   with_database(() => {
     expect output_of("submit db ana") == "ana is in batch 1.\n"
@@ -315,6 +323,7 @@ test "no odd space gets into any part of any name or key" with scenarios {
     (3, "transaction WORD\nend"),
     (3, "transaction WORD priority 1\nend"),
     (4, "transaction ben\nread WORD@0\nend"),
+    (4, "transaction ben\nscan WORD/@0:0\nend"),
     (4, "transaction ben\nwrite WORD at dawn\nend"),
     (4, "transaction ben\ndelete WORD\nend"),
   )
@@ -406,6 +415,19 @@ test "a transaction that differs in any way from the one with its name is refuse
     reordered = script_for_ana(1, "delete d, write c v, read b@0, read a@0")
     expect output_of("submit db", reordered) == "ana is in batch 1.\n"
     expect output_of("commit db").starts_with("Batch 1: 1 accepted, 0 rejected.")
+  })
+}
+
+test "a transaction is the same one only with the same scans, in any order" with scenarios {
+  with_database(() => {
+    _ = output_of("submit db", script_for_ana(0, "scan a/@0:0, scan b/@1:2"))
+    for other in ["", "scan b/@2:2", "scan b/@1:1", "scan c/@1:2", "read b/@1"] {
+      expect run_command("submit db", input: script_for_ana(0, "scan a/@0:0, {other}"))
+        == failure(1, "the open batch has a different transaction named ana")
+    }
+
+    _ = output_of("submit db", script_for_ana(0, "scan b/@1:2, scan a/@0:0"))
+    expect output_of("commit db").starts_with("Batch 1: 0 accepted, 1 rejected.")
   })
 }
 
@@ -519,6 +541,103 @@ test "`list` names the first argument that isn't a group, and needs a database" 
 
     scenarios.write_file("db/head", "scribble")
     expect run_command("list db a/") == damaged("head")
+  })
+}
+
+const first_bookings = """
+  transaction schedule
+  scan booking/@0:0
+  write booking/diner/11/scene-15 the quarrel
+  write booking/diner/09/scene-14 breakfast
+  write booking/diner-annex/09/scene-3 the phone call
+  write booking/rooftop/06/scene-12 sunrise
+  write location/diner open all day
+  end
+  """
+
+const rival_bookings = """
+  transaction ana
+  scan booking/diner/@1:2
+  write booking/diner/14/scene-20 the proposal
+  end
+  transaction ben
+  scan booking/diner/14/@0:0
+  write booking/diner/14/scene-21 the robbery
+  end
+  transaction cy
+  delete booking/rooftop/06/scene-12
+  end
+  transaction di
+  scan booking/@1:4
+  scan booking/park/@0:0
+  write sheet/draft four bookings
+  end
+  transaction eli
+  scan booking/diner-annex/@1:1
+  write location/diner closed after 16:00, with its annex
+  end
+  transaction flo priority 1
+  read location/diner@1
+  write booking/diner-annex/17/scene-4 the farewell
+  end
+  transaction gus
+  scan booking/rooftop/@1:2
+  write booking/rooftop/07/scene-13 the chase
+  end
+  """
+
+test "two directors who each find the diner free don't both book it" with scenarios {
+  with_database(() => {
+    expect output_of("submit db", first_bookings) == "schedule is in batch 1.\n"
+    expect output_of("commit db") == """
+      Batch 1: 1 accepted, 0 rejected. First-come validation would accept 1.
+
+      Order:
+        1. schedule
+
+      """
+    expect output_of("list db booking/diner/ booking/diner/14/") == """
+      booking/diner/@1:2
+        booking/diner/09/scene-14@1 breakfast
+        booking/diner/11/scene-15@1 the quarrel
+      booking/diner/14/@0:0
+
+      """
+    expect output_of("submit db", rival_bookings)
+      == "ana ben cy di eli flo gus".words().map(name => "{name} is in batch 2.\n").join("")
+
+    hal = "transaction hal\nwrite cast/mara called at 07:30\nend"
+    expect run_command("submit db", input: "{hal}\ntransaction ivy\nscan booking/diner@1:2\nend\n")
+      == failure(1, "line 5: a group has to end with /, and can't contain @")
+    expect output_of("commit db") == """
+      Batch 2: 4 accepted, 3 rejected. First-come validation would accept 3.
+
+      Order:
+        1. di (first-come would reject it)
+        2. ana
+        3. cy
+        4. flo (first-come would reject it)
+
+      Rejected:
+        ben would close a cycle: ben -> ana -> ben
+          ben (priority 0) scanned booking/diner/14/, where ana writes booking/diner/14/scene-20
+          ana (priority 0) scanned booking/diner/, where ben writes booking/diner/14/scene-21
+        eli would close a cycle: eli -> flo -> eli
+          eli (priority 0) scanned booking/diner-annex/, where flo writes booking/diner-annex/17/scene-4
+          flo (priority 1) read location/diner, which eli writes
+        gus is stale: it scanned booking/rooftop/@1:2, which is now booking/rooftop/@1:1
+
+      """
+    expect output_of("list db booking/rooftop/ booking/") == """
+      booking/rooftop/@0:0
+      booking/@2:5
+        booking/diner-annex/09/scene-3@1 the phone call
+        booking/diner-annex/17/scene-4@2 the farewell
+        booking/diner/09/scene-14@1 breakfast
+        booking/diner/11/scene-15@1 the quarrel
+        booking/diner/14/scene-20@2 the proposal
+
+      """
   })
 }
 

@@ -3,10 +3,11 @@
 //     # The rooftop needs morning light.
 //     transaction ana-rooftop priority 2
 //       read location/rooftop@1
+//       scan booking/rooftop/@3:2
 //       write scene/12 06:00 on the rooftop
 //       delete scene/13
 //     end
-import ./transactions { Records, Transaction, Version, Write, has_distinct_names, has_name }
+import ./transactions { Records, Stamp, Transaction, Version, Write, has_distinct_names, has_name }
 
 pub table Problem | message: Str {
   not_utf8        | "the line isn't UTF-8"
@@ -14,12 +15,15 @@ pub table Problem | message: Str {
   unprintable     | "the line has a control character"
   no_transaction  | "expected `transaction NAME` or `transaction NAME priority NUMBER`"
   bad_priority    | "a priority has to be a whole number that fits in 64 bits"
-  unknown_step    | "expected `read`, `write`, `delete` or `end`"
+  unknown_step    | "expected `read`, `scan`, `write`, `delete` or `end`"
   bad_read        | "expected `read KEY@VERSION`"
+  bad_scan        | "expected `scan GROUP@VERSION:COUNT`"
   bad_write       | "expected `write KEY VALUE`"
   bad_delete      | "expected `delete KEY`"
   bad_key         | "a key can't be empty or contain @"
+  bad_group       | "a group has to end with /, and can't contain @"
   read_twice      | "this transaction has already read that record"
+  scanned_twice   | "this transaction has already scanned that group"
   written_twice   | "this transaction has already written or deleted that record"
   name_used_twice | "an earlier transaction in this script has that name"
   no_end          | "this transaction has no `end`"
@@ -27,7 +31,7 @@ pub table Problem | message: Str {
 
 pub data Mistake { line_number: Int, problem: Problem }
 
-// The first odd space in a line's name or key. `key` is none if it's in a name.
+// The first odd space in a line's name, group or key. `key` is none if it's in a name or a group.
 pub data OddSpace { line_number: Int, character: Char, key: Text? }
 
 // Its odd spaces are judged later, once the records are known.
@@ -89,8 +93,9 @@ fn Parser.read_line(edit self, bytes: [u8]) {
   if line == "end" and @open.take() is some(transaction) {
     @finished.push(transaction)
   } else if edit @open is some(transaction) {
-    key = add_step(edit transaction, line)
-    if first_odd_space(key) is some(character) {
+    (word, is_record) = add_step(edit transaction, line)
+    if first_odd_space(word) is some(character) {
+      key: Text? = if is_record { word } else { none }
       @odd_spaces.push(OddSpace { line_number: @line_number, character, key })
     }
   } else {
@@ -126,14 +131,18 @@ fn parse_heading(line: Str) -> Transaction {
   }
 }
 
-// Returns the step's key.
-fn add_step(edit transaction: Transaction, line: Str) -> Str {
+// Returns the step's key or group, and whether it's a key.
+fn add_step(edit transaction: Transaction, line: Str) -> (Str, Bool) {
   (verb, operands) = cut_word(line)
   (target, rest) = cut_word(operands)
   match verb {
     "read" => {
       if not rest.is_empty() { fail Problem.bad_read }
-      return add_read(edit transaction, target)
+      return (add_read(edit transaction, target), true)
+    }
+    "scan" => {
+      if not rest.is_empty() { fail Problem.bad_scan }
+      return (add_scan(edit transaction, target), false)
     }
     "write" => {
       if rest.is_empty() { fail Problem.bad_write }
@@ -146,7 +155,7 @@ fn add_step(edit transaction: Transaction, line: Str) -> Str {
     else => fail Problem.unknown_step
   }
 
-  target
+  (target, true)
 }
 
 // Returns the key, without its version.
@@ -158,6 +167,24 @@ fn add_read(edit transaction: Transaction, target: Str) -> Str {
   if transaction.reads.has(key) { fail Problem.read_twice }
   transaction.reads[key] = version
   key
+}
+
+// Returns the group, without its stamp.
+fn add_scan(edit transaction: Transaction, target: Str) -> Str {
+  (group, some(numbers)) = target.cut_last('@') else fail Problem.bad_scan
+  stamp = parse_stamp(numbers) else fail Problem.bad_scan
+  if not is_group(group) { fail Problem.bad_group }
+  if transaction.scans.has(group) { fail Problem.scanned_twice }
+  transaction.scans[group] = stamp
+  group
+}
+
+fn parse_stamp(text: Str) -> Stamp? {
+  (version, some(count)) = text.cut(':') else return none
+  Stamp {
+    version: try Version.of(try version.parse_digits(10)),
+    count: try Size.of(try count.parse_digits(10)),
+  }
 }
 
 fn add_write(edit transaction: Transaction, key: Str, take write: Write) {

@@ -1,4 +1,4 @@
-import ./transactions { Transaction }
+import ./transactions { Record, Records, Stamp, Transaction }
 
 fn parse(script: [u8]) -> List<Transaction> {
   var parser = Parser.new()
@@ -11,6 +11,7 @@ const sample = """
   transaction ana-rooftop priority -2
     read location/rooftop@1
     read\tscene/12@0
+    scan  booking/06:00/@3:12
 
     write  scene/12  06:00  café #2 @ the rooftop
     delete scene/13
@@ -24,6 +25,7 @@ test "reads every kind of line" {
     name: "ana-rooftop",
     priority: -2,
     reads: Map.of_pairs([("location/rooftop", 1), ("scene/12", 0)]),
+    scans: Map.of_pairs([("booking/06:00/", Stamp { version: 3, count: 12 })]),
     writes: Map.of_pairs([
       ("scene/12", :set("06:00  café #2 @ the rooftop")),
       ("scene/13", :delete),
@@ -96,6 +98,39 @@ test "names the line of a mistake in a transaction" {
   )
 
   expect_mistake("transaction a\nread seen@1\nwrite changed v\n{step}\nend", 4, problem)
+}
+
+test "names the line of a malformed or repeated scan" {
+  (operands, problem) = each(
+    ("", Problem.bad_scan),
+    ("g/", Problem.bad_scan),
+    ("g/@1", Problem.bad_scan),
+    ("g/@1:", Problem.bad_scan),
+    ("g/@:1", Problem.bad_scan),
+    ("g/@1:1:1", Problem.bad_scan),
+    ("g/@-1:1", Problem.bad_scan),
+    ("g/@1:+1", Problem.bad_scan),
+    ("g/@9223372036854775807:1", Problem.bad_scan),
+    ("g/@1:99999999999999999999", Problem.bad_scan),
+    ("g/@1:1 h/@1:1", Problem.bad_scan),
+    ("g@1:1", Problem.bad_group),
+    ("@1:1", Problem.bad_group),
+    ("g@h/@1:1", Problem.bad_group),
+    ("seen/@1:1", Problem.scanned_twice),
+    ("seen/@2:2", Problem.scanned_twice),
+  )
+
+  expect_mistake("transaction a\nread seen/@1\nscan seen/@1:1\nscan {operands}\nend", 4, problem)
+}
+
+test "an odd space in a group is refused, even if a record has that very key" {
+  records: Records = Map.of_pairs([("a\u{a0}/", Record { value: "v", version: 1 })])
+  var parser = Parser.new()
+  for line in "transaction a\nread a\u{a0}/@1\nscan a\u{a0}/@1:1\nend".lines() {
+    parser.add_line(line)
+  }
+
+  expect parser.finish().check_spaces(records) fails OddSpace { line_number: 3, .. }
 }
 
 test "a damaged script is read or refused, and never panics" (position: u16, new_byte: u8?) {
