@@ -4,7 +4,12 @@ import ./model { Model, Request }
 
 // There are few of each, so that they collide. Some keys differ only in case or in length.
 const names: [Text] = ["ana", "ben", "cy", "di", "eli", "fay", "gus", "Ana", "zoë", "end"]
-pub const keys: [Text] = ["a", "A", "b", "scene/1", "scene/10", "scene/2", "café", "end"]
+
+pub const keys: [Text] = [
+  "a", "A", "b", "scene/1", "scene/10", "scene/2", "café", "end", "a/", "a/b/c", "scene/1/a",
+]
+
+pub const groups: [Text] = ["a/", "a/b/", "b/", "scene/", "scene/1/"]
 const priorities: [Int] = [0, 0, 0, 0, 0, 1, 1, 1, 2, 2, -1, -1, Int.min_value(), Int.max_value()]
 
 pub const step_count = 50
@@ -40,6 +45,7 @@ pub fn script_text(edit rng: Rng, script: [Request]) -> Text {
   var text = ""
   for request in script {
     var lines = request.reads.map((key, version) => "read {key}@{version}\n")
+    lines.append(request.scans.map((group, stamp) => "scan {group}@{stamp}\n"))
     for key, write in request.writes {
       lines.push(if write is some(value) { "write {key} {value}\n" } else { "delete {key}\n" })
     }
@@ -63,7 +69,7 @@ fn add_write(edit rng: Rng, edit request: Request, key: Str) {
   request.writes[key] = if rng.chance(0.25) { none } else { "{request.name} {rng.below(100)}" }
 }
 
-// A few reads are of any version, up to one that doesn't exist yet.
+// A few reads and scans are of any version, up to one that doesn't exist yet.
 fn new_requests(edit rng: Rng, model: Model) -> List<Request> {
   var script = List<Request>()
   count = rng.between(1, 4)
@@ -75,6 +81,15 @@ fn new_requests(edit rng: Rng, model: Model) -> List<Request> {
         rng.below(model.past.size + 2)
       } else {
         model.version(key)
+      }
+    }
+
+    for group in rng.sample(groups, one_of(edit rng, [0, 0, 1, 2])) {
+      is_guess = rng.chance(0.1)
+      request.scans[group] = if is_guess {
+        "{rng.below(model.past.size + 2)}:{rng.below(3)}"
+      } else {
+        model.stamp(group)
       }
     }
 
@@ -93,7 +108,13 @@ fn ring(edit rng: Rng, model: Model) -> List<Request> {
   var script = List<Request>()
   for at, name in members {
     var request = Request { name, priority: rng.below(2) }
-    request.reads[links[at]] = model.version(links[at])
+    if groups.last_where(group => links[at].starts_with(group)) is some(narrowest)
+        and rng.chance(0.5) {
+      request.scans[narrowest] = model.stamp(narrowest)
+    } else {
+      request.reads[links[at]] = model.version(links[at])
+    }
+
     add_write(edit rng, edit request, links[(at + 1) % links.size])
     script.push(request)
   }
@@ -109,6 +130,7 @@ fn retries(edit rng: Rng, model: Model) -> List<Request> {
   for edit request in script {
     if rng.chance(0.3) { continue }
     for key in request.reads.keys() { request.reads[key] = model.version(key) }
+    for group in request.scans.keys() { request.scans[group] = model.stamp(group) }
   }
 
   script
@@ -134,6 +156,7 @@ fn repeats(edit rng: Rng, model: Model) -> List<Request> {
       0 => request.priority = one_of(edit rng, priorities)
       1 => request.reads[key] = model.version(key) + 1
       2 => add_write(edit rng, edit request, key)
+      3 => request.scans[one_of(edit rng, groups)] = "1:1"
       else => {}
     }
   }

@@ -742,14 +742,29 @@ fn listing(model: Model, keys: [Text]) -> Text {
   lines.join("")
 }
 
+// `listed` has the records that were printed under each stamp so far, which must never differ.
+fn expect_groups(model: Model, edit listed: Map<Text, Text>) {
+  var expected = ""
+  for group in histories.groups {
+    heading = "{group}@{model.stamp(group)}\n"
+    records = model.keys_in(group).map(key => "  {listing(model, [key])}").join("")
+    expect listed.get_or_insert(heading, records) == records
+    expected.add(heading + records)
+  }
+
+  expect output_of("list db {histories.groups.join(" ")}") == expected
+}
+
 // Returns all that its commits printed.
 fn follow_history(seed: u32, step_count: Size) -> Text {
   var rng = random.new(seed), model = Model.new(), reports = List<Text>()
+  var listed = Map<Text, Text>()
   for _ in 0..step_count {
     step = histories.next_step(edit rng, model)
     take_step(edit rng, edit model, edit reports, step)
     existing = histories.keys.filter(key => model.record(key) is not none)
     expect output_of("show db") == listing(model, existing.sorted())
+    if step is :commit { expect_groups(model, edit listed) }
   }
 
   take_step(edit rng, edit model, edit reports, :commit)
@@ -768,6 +783,7 @@ test "a long history matches too, and has long cycles, stale reads and retries" 
     printed = follow_history(each(1, 2, 3), 500)
     expect printed.lines().any(line => line.count(" -> ") >= 5)
     expect printed.lines().any(line => line.contains("is stale") and line.ends_with("@0"))
+    expect printed.contains("is stale: it scanned") and printed.contains(") scanned ")
     for part in ["Batch 50", "+ 2 past rejections", "(first-come would reject it)"] {
       expect printed.contains(part)
     }
@@ -899,6 +915,14 @@ test "a reader that's overtaken by two commits doesn't take them for damage" wit
 
     expect shown is "c@0\n" | "c@2 by cy\n" | "c@3 by cy\n"
     if operation == 20 { expect overtaken is none }  // So no operation was left out.
+  })
+}
+
+test "`list` shows all its groups as of one moment, even beside a commit" with scenarios {
+  (first, second) = each(("list db a/ b/", "commit db"), ("commit db", "list db a/ b/"))
+  with_database(() => {
+    _ = output_of("submit db", "transaction ana\nscan a/@0:0\nwrite a/1 v\nwrite b/1 v\nend")
+    check_concurrent(first, second, reads: views)
   })
 }
 

@@ -1,11 +1,12 @@
 // A slow, plain model of the whole engine, from SPEC.md, README.md and NOTES.md. It shares no type
 // and no code with the program, so that one slip can't change both.
 
-// A write of none is a delete.
+// A write of none is a delete. A scan has its stamp as it's written.
 pub data Request {
   name: Text,
   priority: Int = 0,
   reads: Map<Text, Int> = Map(),
+  scans: Map<Text, Text> = Map(),
   writes: Map<Text, Text?> = Map(),
 }
 
@@ -57,6 +58,17 @@ pub fn Model.record(self, key: Str) -> (Int, Text)? {
 
 pub fn Model.version(self, key: Str) -> Int { @record(key).map(record => record.0) else 0 }
 
+// The keys of the records that it holds, in byte order.
+pub fn Model.keys_in(self, group: Str) -> List<Text> {
+  written = @past.flat_map(outcome => outcome.order.flat_map(request => request.writes.keys()))
+  Set.of(written).keys().filter(key => key.starts_with(group) and @record(key) is not none).sorted()
+}
+
+pub fn Model.stamp(self, group: Str) -> Text {
+  versions = @keys_in(group).map(key => @version(key))
+  "{versions.max() else 0}:{versions.size}"
+}
+
 pub fn Model.past_rejections(self, name: Str) -> Int {
   last_win = @past.find_last_where(outcome => outcome.order.any(request => request.name == name))
   @past[(last_win else 0)..].count(outcome => outcome.rejected.any(request => request.name == name))
@@ -64,6 +76,7 @@ pub fn Model.past_rejections(self, name: Str) -> Int {
 
 pub fn Model.is_stale(self, request: Request) -> Bool {
   request.reads.any((key, version) => version != @version(key))
+    or request.scans.any((group, stamp) => stamp != @stamp(group))
 }
 
 // The highest standing comes first, and a tie stays in order of arrival.
@@ -94,7 +107,9 @@ pub fn Model.first_come(self) -> List<Request> {
 }
 
 fn spoils(writer: Request, reader: Request) -> Bool {
-  writer.name != reader.name and reader.reads.any((key, _) => writer.writes.has(key))
+  writer.name != reader.name and writer.writes.any((key, _) => {
+    reader.reads.has(key) or reader.scans.any((group, _) => key.starts_with(group))
+  })
 }
 
 // Keeps running the first one that spoils nobody who is left, and returns none if it gets stuck.
@@ -109,7 +124,7 @@ fn readers_first(take waiting: List<Request>) -> List<Request>? {
 }
 
 // Fails the test unless `report` is right for the open batch. A rejection may show any stale read
-// or any cycle, so those are read back and checked, and the rest has to match exactly.
+// or scan, or any cycle, so those are read back and checked, and the rest has to match exactly.
 pub fn Model.expect_report(self, title: Str, report: Str) {
   outcome = @outcome()
   first_come = @first_come()
@@ -142,6 +157,11 @@ fn Model.expect_stale_read(self, late: Request, line: Str) {
     now = @version(key)
     seen != now and line == "  {late.name} is stale: it read {key}@{seen}, which is now {key}@{now}"
   })
+    or late.scans.any((group, seen) => {
+      now = @stamp(group)
+      seen != now
+        and line == "  {late.name} is stale: it scanned {group}@{seen}, which is now {group}@{now}"
+    })
 }
 
 // Returns those that the line names, from the loser around to the loser again. Each of the others
@@ -175,4 +195,8 @@ fn Model.expect_link(self, reader: Request, writer: Request, line: Str) {
     writer.writes.has(key)
       and line == "    {reader.name} ({standing}) read {key}, which {writer.name} writes"
   })
+    or reader.scans.any((group, _) => writer.writes.any((key, _) => {
+      reason = "scanned {group}, where {writer.name} writes {key}"
+      key.starts_with(group) and line == "    {reader.name} ({standing}) {reason}"
+    }))
 }

@@ -73,13 +73,17 @@ fn model_order(batch: [Transaction], members: [Size]) -> List<Size>? {
   var waiting = members.sorted(), order = List<Size>()
   while not waiting.is_empty() {
     at = try waiting.find_where(writer => waiting.all(reader => {
-      reader == writer or batch[reader].reads.all((key, _) => not batch[writer].writes.has(key))
+      reader == writer or not batch[writer].writes.any((key, _) => relies_on(batch[reader], key))
     }))
 
     order.push(waiting.remove(at))
   }
 
   order
+}
+
+fn relies_on(reader: Transaction, key: Str) -> Bool {
+  reader.reads.has(key) or reader.scans.any((group, _) => key.starts_with(group))
 }
 
 fn model_plan(batch: [Transaction]) -> List<Size> {
@@ -96,6 +100,15 @@ fn model_plan(batch: [Transaction]) -> List<Size> {
 test "matches the model on every batch of three transactions over two records" {
   key_sets = ["", "a", "b", "a b"]
   shapes = key_sets.flat_map(reads => key_sets.map(writes => change("", reads, writes)))
+  batch = [shapes[each(0..16)], shapes[each(0..16)], shapes[each(0..16)]]
+  expect plan_for(batch).order == model_plan(batch)
+}
+
+test "matches the model on every batch of three transactions over a group inside another" {
+  shapes = ["", "x/", "x/y/", "x/ x/y/"].flat_map(groups => {
+    ["", "x/1", "x/y/1", "x/y/ x/y/1"].map(writes => scanner("", groups, writes))
+  })
+
   batch = [shapes[each(0..16)], shapes[each(0..16)], shapes[each(0..16)]]
   expect plan_for(batch).order == model_plan(batch)
 }
