@@ -33,7 +33,7 @@ pub fn Conflicts.of(scanned: Survey, batch: [Transaction], members: [Size]) -> C
   // These are kept apart from the records, since a record's key may be a group's name.
   var group_nodes = Map<Text, Int>()
   for writer in members {
-    for group, _ in scanned.written[writer] {
+    for group, _ in scanned.written_by(writer) {
       unused_node = batch.size + record_nodes.size + group_nodes.size
       edges.push((group_nodes.get_or_insert(group, unused_node), writer))
     }

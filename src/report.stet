@@ -79,7 +79,7 @@ fn passes_first_come(records: Records, scanned: Survey, batch: [Transaction]) ->
     passes.push(is_valid)
     if not is_valid { continue }
     for key, _ in transaction.writes { written.add(key) }
-    for group, _ in scanned.written[index] { written_groups.add(group) }
+    for group, _ in scanned.written_by(index) { written_groups.add(group) }
   }
 
   passes

@@ -183,7 +183,7 @@ fn check_scans(records: Records, scanned: Survey, batch: [Transaction], order: [
       if written.has(group) or scanned.stamps[group] != seen { return false }
     }
 
-    for group, _ in scanned.written[index] { written.add(group) }
+    for group, _ in scanned.written_by(index) { written.add(group) }
   }
 
   true

@@ -3,9 +3,18 @@
 import ./groups { Groups, holds, is_stamp, writes_in }
 import ./transactions { Records, Stamp, Transaction, shared_key }
 
-// `stamps` has each scanned group's stamp before the batch. `written` has, for each transaction,
-// the scanned groups that it writes in, each with the position of one such key among its writes.
-pub data Survey { stamps: Map<Text, Stamp>, written: List<Map<Text, Size>> }
+// `stamps` has each scanned group's stamp before the batch. `written` leaves out those who write in
+// none of them, so that a batch without scans pays nothing for it.
+pub data Survey { stamps: Map<Text, Stamp>, written: Map<Size, WrittenGroups> }
+
+// The scanned groups that a transaction writes in, each with the position of one such write.
+pub type WrittenGroups = Map<Text, Size>
+
+const no_groups: WrittenGroups = Map()
+
+pub fn Survey.written_by(self, writer: Size) -> read WrittenGroups {
+  @written.get(writer) else no_groups
+}
 
 pub spec fn Survey.has_stamps_of(self, records: Records, batch: [Transaction]) -> Bool {
   every scanner in batch {
@@ -16,14 +25,14 @@ pub spec fn Survey.has_stamps_of(self, records: Records, batch: [Transaction]) -
 }
 
 pub spec fn Survey.has_writes_of(self, batch: [Transaction]) -> Bool {
-  @written.size == batch.size and every index, writer in batch {
-    are_writes_of(writer, @written[index]) and every scanner in batch {
-      every group, _ in scanner.scans { @written[index].has(group) == writes_in(writer, group) }
+  every index, writer in batch {
+    are_writes_of(writer, @written_by(index)) and every scanner in batch {
+      every group, _ in scanner.scans { @written_by(index).has(group) == writes_in(writer, group) }
     }
   }
 }
 
-pub spec fn are_writes_of(writer: Transaction, positions: Map<Text, Size>) -> Bool {
+pub spec fn are_writes_of(writer: Transaction, positions: WrittenGroups) -> Bool {
   every group, at in positions {
     at < writer.writes.size and holds(group, writer.writes.key_at(at))
   }
@@ -33,14 +42,15 @@ pub fn Survey.of(records: Records, batch: [Transaction]) -> Survey {
   claim result.has_stamps_of(records, batch) and result.has_writes_of(batch)
 
   scanned = scanned_groups(batch)
-  if scanned.names.is_empty() {
-    return Survey { stamps: Map(), written: List.filled(batch.size, Map<Text, Size>()) }
+  if scanned.names.is_empty() { return Survey { stamps: Map(), written: Map() } }
+
+  var written = Map<Size, WrittenGroups>()
+  for index, writer in batch {
+    positions = written_groups(scanned, writer)
+    if not positions.is_empty() { written[index] = positions }
   }
 
-  Survey {
-    stamps: scanned.stamps(records),
-    written: batch.map(writer => written_groups(scanned, writer)),
-  }
+  Survey { stamps: scanned.stamps(records), written }
 }
 
 fn scanned_groups(batch: [Transaction]) -> Groups {
@@ -56,11 +66,11 @@ fn scanned_groups(batch: [Transaction]) -> Groups {
   scanned
 }
 
-fn written_groups(scanned: Groups, writer: Transaction) -> Map<Text, Size> {
+fn written_groups(scanned: Groups, writer: Transaction) -> WrittenGroups {
   claim are_writes_of(writer, result)
   claim every group in scanned.names { result.has(group) == writes_in(writer, group) }
 
-  var positions = Map<Text, Size>()
+  var positions = WrittenGroups()
   for at in 0..writer.writes.size {
     for group in scanned.holding(writer.writes.key_at(at)) {
       if not positions.has(group) { positions[group] = at }
@@ -96,6 +106,6 @@ pub fn Survey.overwritten_scan(
     batch[scanner].scans.has(group) and batch[writer].writes.has(key) and holds(group, key)
   }
 
-  group = try shared_key(batch[scanner].scans, @written[writer])
-  (group, batch[writer].writes.key_at(@written[writer][group]))
+  group = try shared_key(batch[scanner].scans, @written_by(writer))
+  (group, batch[writer].writes.key_at(@written_by(writer)[group]))
 }
