@@ -125,6 +125,13 @@ pub fn Database.first_absent(self, names: [Text]) -> Text? {
   names.first_where(name => not present.has(name))
 }
 
+// Each record is either as it was then, or was written by a batch that has been committed since.
+pub spec fn Database.follows(self, earlier: Database) -> Bool {
+  @batches_committed >= earlier.batches_committed and every key, record in @records {
+    record.version > earlier.batches_committed or earlier.records.get(key) == record
+  }
+}
+
 // Makes a new change, or one that's read back from the log.
 pub fn Database.apply(edit self, take change: Change) {
   claim match old change {
@@ -143,6 +150,12 @@ pub fn Database.apply(edit self, take change: Change) {
     every name: Text {
       @rejections_of(name) == (old self).rejections_after(order, name)
     }
+  }
+
+  // It follows every state that it has ever been in, which is why a stamp can be trusted.
+  claim @follows(self)
+  claim every earlier: Database {
+    if (old self).follows(earlier) { @follows(earlier) }
   }
 
   // Nobody who is withdrawn is left for a commit to find, and everyone else is still there.

@@ -1,5 +1,5 @@
 // Groups of records, and the stamps that show whether a group has changed.
-import ./transactions { Records, Stamp, Transaction }
+import ./transactions { Records, Stamp, Transaction, Version }
 
 pub spec fn holds(group: Str, key: Str) -> Bool { group.ends_with("/") and key.starts_with(group) }
 
@@ -36,6 +36,10 @@ pub fn Groups.holding(self, key: Str) -> List<Str> {
     result.has(group) == (@names.has(group) and holds(group, key))
   }
 
+  claim every later in 0..result.size {
+    every earlier in 0..later { result[earlier].size < result[later].size }
+  }
+
   var found = List<Str>()
   for at, byte in key.bytes {
     if byte == '/' and @sizes.has(at + 1) and @names.has(key[..at + 1]) {
@@ -54,14 +58,48 @@ pub fn Groups.stamps(self, records: Records) -> Map<Text, Stamp> {
 
   var stamps = Map<Text, Stamp>()
   for group in @names { stamps[group] = Stamp { version: 0, count: 0 } }
-  for key, record in records {
-    for group in @holding(key) {
-      edit stamp = stamps[group]
-      stamp = Stamp { version: max(stamp.version, record.version), count: stamp.count + 1 }
+  for at in 0..records.size {
+    invariant every group in @names {
+      stamps.get(group) is some(stamp)
+        and stamp.count == records.keys()[..at].count(key => holds(group, key))
+        and (every done in 0..at {
+          if holds(group, records.key_at(done)) { records.value_at(done).version <= stamp.version }
+        })
+        and (stamp.version == 0 or any done in 0..at {
+          holds(group, records.key_at(done)) and records.value_at(done).version == stamp.version
+        })
     }
+
+    @count_record(edit stamps, records.key_at(at), records.value_at(at).version)
   }
 
   stamps
+}
+
+fn Groups.count_record(self, edit stamps: Map<Text, Stamp>, key: Str, version: Version) {
+  claim every group, before in old stamps {
+    stamps.get(group) is some(after)
+      and if @names.has(group) and holds(group, key) {
+        after.version == max(before.version, version) and after.count == before.count + 1
+      } else {
+        after == before
+      }
+  }
+
+  holders = @holding(key)
+  for at, holder in holders {
+    invariant every group, before in old stamps {
+      stamps.get(group) is some(after)
+        and if holders[..at].has(group) {
+          after.version == max(before.version, version) and after.count == before.count + 1
+        } else {
+          after == before
+        }
+    }
+
+    edit stamp = stamps[holder]
+    stamp = Stamp { version: max(stamp.version, version), count: stamp.count + 1 }
+  }
 }
 
 // The keys of the records that each one holds, in byte order.

@@ -7,9 +7,9 @@ fn groups_of(names: Str) -> Groups {
   groups
 }
 
-fn holders(key: Str) -> Text { groups_of("a/b/ a/ a// / é/").holding(key).join(" ") }
+fn holders_of(key: Str) -> Text { groups_of("a/b/ a/ a// / é/").holding(key).join(" ") }
 
-test holders {
+test holders_of {
   "a/b/c/d" => "a/ a/b/"
   "a/b/"    => "a/ a/b/"
   "a/b"     => "a/"

@@ -1,7 +1,8 @@
 // What follows for any plan that passes the check, in the words of SPEC.md.
-import ./database { record_after }
+import ./database { Database, record_after }
+import ./groups { holds, is_stamp }
 import ./rules { Plan, is_cycle, is_fresh, is_sound, must_precede }
-import ./transactions { Records, Transaction, Version }
+import ./transactions { Records, Stamp, Transaction, Version }
 
 // Every accepted transaction's reads are still true at its place in the chosen order: once those
 // ahead of it have run, each record that it read is as it was, at the version that it saw.
@@ -19,7 +20,51 @@ pub proof fn reads_are_still_true(
   claim record_after(records, batch, plan.order[..place], new_version, key) == records.get(key)
 }
 
-// A batch with no stale reads and no cycles loses nobody.
+// At an accepted transaction's place in the order, each group that it scanned holds exactly the
+// records that it held whenever it was `listed` with that stamp: none added, changed or gone.
+pub proof fn scans_are_still_true(
+  listed: Database,
+  now: Database,
+  plan: Plan,
+  new_version: Version,
+  place: Size,
+  group: Text,
+  key: Text,
+) {
+  require is_sound(now.records, now.batch, plan), place < plan.order.size, now.follows(listed)
+  require now.batch[plan.order[place]].scans.has(group), holds(group, key)
+  require is_stamp(listed.records, group, now.batch[plan.order[place]].scans[group])
+  claim record_after(now.records, now.batch, plan.order[..place], new_version, key)
+    == listed.records.get(key)
+
+  same_stamp_means_same_records(listed, now, group, now.batch[plan.order[place]].scans[group], key)
+}
+
+proof fn same_stamp_means_same_records(
+  listed: Database,
+  now: Database,
+  group: Text,
+  stamp: Stamp,
+  key: Text,
+) {
+  require now.follows(listed), holds(group, key)
+  require is_stamp(listed.records, group, stamp), is_stamp(now.records, group, stamp)
+  claim now.records.get(key) == listed.records.get(key)
+
+  // A record that was added or changed would have raised the version.
+  prove every held, record in now.records {
+    if holds(group, held) { listed.records.get(held) == record }
+  }
+
+  // So one that has gone would have lowered the count.
+  pigeonhole(
+    now.records.keys().filter(held => holds(group, held)),
+    held => held,
+    listed.records.keys().filter(held => holds(group, held)),
+  )
+}
+
+// A batch with no stale reads or scans and no cycles loses nobody.
 pub proof fn loses_nobody(records: Records, batch: [Transaction], plan: Plan, index: Size) {
   require is_sound(records, batch, plan), index < batch.size
   require every transaction in batch { is_fresh(records, transaction) }
@@ -30,7 +75,8 @@ pub proof fn loses_nobody(records: Records, batch: [Transaction], plan: Plan, in
 }
 
 // A transaction that's rejected for a cycle can't be added back. Whatever `places` it and the
-// accepted ones were given, one of them wouldn't be ahead of someone who overwrites what it read.
+// accepted ones were given, one of them wouldn't be ahead of someone who overwrites what it read
+// or scanned.
 pub proof fn cannot_be_added_back(
   records: Records,
   batch: [Transaction],

@@ -67,6 +67,11 @@ fn passes_first_come(records: Records, scanned: Survey, batch: [Transaction]) ->
         == any earlier in 0..index { passes[earlier] and batch[earlier].writes.has(key) }
     }
 
+    invariant every group: Text {
+      written_groups.has(group)
+        == any earlier in 0..index { passes[earlier] and scanned.written_by(earlier).has(group) }
+    }
+
     invariant every done, has_passed in passes {
       has_passed == is_valid_on_arrival(records, batch, passes, done)
     }
@@ -118,7 +123,13 @@ fn add_cycle(edit text: Text, scanned: Survey, batch: [Transaction], ring: [Size
   claim text.bytes == (old text).bytes + wording.cycle(scanned, batch, ring)
 
   add_ring(edit text, batch, ring)
-  for at in 0..ring.size { add_link(edit text, scanned, batch, ring, at) }
+  spec start = text.bytes
+  for at in 0..ring.size {
+    invariant text.bytes
+      == start + range_list(0, at).flat_map(done => wording.link_line(scanned, batch, ring, done))
+
+    add_link(edit text, scanned, batch, ring, at)
+  }
 }
 
 fn add_ring(edit text: Text, batch: [Transaction], ring: [Size]) {

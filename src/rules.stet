@@ -178,7 +178,15 @@ fn check_scans(records: Records, scanned: Survey, batch: [Transaction], order: [
   claim result == keeps_scans_true(records, batch, order)
 
   var written = Set<Text>()
-  for index in order {
+  for place, index in order {
+    invariant every earlier in 0..place {
+      every group, _ in scanned.written_by(order[earlier]) { written.has(group) }
+    }
+
+    invariant every group in written {
+      any earlier in 0..place { scanned.written_by(order[earlier]).has(group) }
+    }
+
     for group, seen in batch[index].scans {
       if written.has(group) or scanned.stamps[group] != seen { return false }
     }

@@ -46,6 +46,17 @@ pub fn Survey.of(records: Records, batch: [Transaction]) -> Survey {
 
   var written = Map<Size, WrittenGroups>()
   for index, writer in batch {
+    invariant every done, positions in written {
+      done < index and are_writes_of(batch[done], positions)
+    }
+
+    invariant every done in 0..index {
+      every group in scanned.names {
+        (written.get(done) is some(positions) and positions.has(group))
+          == writes_in(batch[done], group)
+      }
+    }
+
     positions = written_groups(scanned, writer)
     if not positions.is_empty() { written[index] = positions }
   }
@@ -72,6 +83,13 @@ fn written_groups(scanned: Groups, writer: Transaction) -> WrittenGroups {
 
   var positions = WrittenGroups()
   for at in 0..writer.writes.size {
+    invariant are_writes_of(writer, positions)
+    invariant every group in scanned.names {
+      every done in 0..at {
+        if holds(group, writer.writes.key_at(done)) { positions.has(group) }
+      }
+    }
+
     for group in scanned.holding(writer.writes.key_at(at)) {
       if not positions.has(group) { positions[group] = at }
     }
@@ -98,6 +116,7 @@ pub fn Survey.overwritten_scan(
   scanner: Size,
   writer: Size,
 ) -> (Str, Str)? {
+  require scanner < batch.size, writer < batch.size
   claim if @has_writes_of(batch) {
     (result is not none) == any group, _ in batch[scanner].scans { writes_in(batch[writer], group) }
   }
