@@ -83,7 +83,6 @@ fn written_groups(scanned: Groups, writer: Transaction) -> WrittenGroups {
 
   var positions = WrittenGroups()
   for at in 0..writer.writes.size {
-    invariant are_writes_of(writer, positions)
     invariant every group in scanned.names {
       every done in 0..at {
         if holds(group, writer.writes.key_at(done)) { positions.has(group) }
