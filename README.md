@@ -38,10 +38,11 @@ The second commit prints:
 | `commit DATABASE` | Orders the open batch, commits it durably and prints the outcome |
 | `report DATABASE [BATCH]` | Prints the outcome of that batch again, or of the latest |
 | `show DATABASE [KEYS...]` | Prints those records, or all of them, as `KEY@VERSION VALUE` |
+| `list DATABASE GROUPS...` | Prints each group as `GROUP@STAMP`, and then its records, all as of one moment |
 
 A withdrawn transaction gets no verdict, and its name keeps its count of past rejections. The name may
-be submitted again, with any contents, as the latest arrival. Put `--` before names that start with a
-dash.
+be submitted again, with any contents, as the latest arrival. Put `--` before names or groups that
+start with a dash.
 
 Commands may run at the same time on one machine. On a network share, the lock may not keep out
 other machines. The exit code is 0 for success, even if a commit rejects someone, 1 for a request
@@ -53,6 +54,7 @@ out but its output was lost.
     # Lines like this one are comments.
     transaction ana-rooftop priority 2
       read location/rooftop@1
+      scan booking/rooftop/@3:2
       write scene/12 06:00 on the rooftop
       delete scene/13
     end
@@ -64,12 +66,49 @@ the record, or 0 if there's no such record. If that's no longer its version, the
 A script is refused if a name or a key has an *odd space*, as pasted text may. That's any Unicode
 white space but a space or a tab, or U+200B, U+2060 or U+FEFF. The message gives the line's number and
 the character's code. The exact key of a record that exists when the script is submitted is let
-through, so that the record can still be read, written and deleted.
+through, so that the record can still be read, written and deleted. A scanned group, like a name, can
+never have one.
 
 A transaction's *standing* is its priority plus the times that its name has been rejected since it
 was last accepted. Transactions are admitted from the highest standing down, with ties in order of
 arrival, and one that would close a cycle with those already admitted is rejected. To try again, read
 the records afresh and submit under the same name.
+
+## Groups
+
+A *group* is written like a key and ends with `/`. It holds every record whose key begins with it, at
+any depth. Its *stamp* is `VERSION:COUNT`: the highest version among its records, and how many they
+are, or `0:0` if it's empty. `read`, `write`, `delete` and `show` always mean one record, even if its
+key ends with `/`.
+
+A `scan` gives the stamp that `list` printed, and relies on the whole group as a `read` does on one
+record. It's stale if the stamp is different at the commit. Otherwise the transaction has to precede
+every other that writes or deletes a key in the group. It may write there itself.
+
+That prevents a double booking. Here `list` prints `booking/diner/@0:0`, so Ana and Ben both find the
+diner free. Each scans that group, and books 14:00:
+
+    ./reorder init diner
+    ./reorder list diner booking/diner/
+    ./reorder submit diner examples/bookings.txt
+    ./reorder commit diner
+
+The commit prints:
+
+    Batch 1: 2 accepted, 1 rejected. First-come validation would accept 2.
+
+    Order:
+      1. ana
+      2. cy
+
+    Rejected:
+      ben would close a cycle: ben -> ana -> ben
+        ben (priority 0) scanned booking/diner/, where ana writes booking/diner/14/scene-20
+        ana (priority 0) scanned booking/diner/, where ben writes booking/diner/14/scene-21
+
+Narrower groups cost fewer rejections. A batch accepts at most one of those who scan a group and write
+in it, so Ben would have lost whichever hour he booked. Cy scanned just `booking/diner/16/`, and gets
+16:00.
 
 ## Backups
 
@@ -78,21 +117,30 @@ the file `head` is out of date, and every command but `init` refuses the databas
 for the open batch itself is what an interrupted commit leaves, and does no harm. So a head that's at
 most one commit behind goes unnoticed, and undoes whatever was done since, unless its log has gone.
 
+A database from a build that had no scans opens as it is. Once this build has saved a transaction
+there, that build may refuse it as damaged, so give every director the new one.
+
 ## What's proved, checked and tested
 
 **Checked on every commit.** The search that makes a plan is only tested, so each plan is checked
 before anything is saved. It's proved that no commit skips the check, and that a plan passes it just
 when it keeps these rules (src/rules.stet and src/guarantees.stet):
 - Every accepted transaction's reads are still true at its place in the chosen order.
-- A batch with no stale reads and no cycles loses nobody.
+- At that place, each group that it scanned holds exactly the records that it held at any earlier time
+  when it had that stamp: none added, changed or gone.
+- A batch with no stale reads or scans and no cycles loses nobody. A cycle may mix reads and scans.
 - No transaction rejected for a cycle could be added back, in any order. Its cycle is real, and the
   others in it are all accepted and all outrank it.
-- Each transaction gets one verdict, and one that's rejected as stale did read a stale version.
+- Each transaction gets one verdict, and one that's rejected as stale did read a stale version or
+  scan with a stale stamp.
 
-**Proved** (src/database.stet, src/report.stet and src/main.stet):
+**Proved** (src/database.stet, src/groups.stet, src/report.stet and src/main.stet):
+- The stamp that's worked out for a group is its records' highest version and their number. That
+  `list` prints that stamp and those records is only tested.
 - `submit` only succeeds if each transaction was handed over to be saved, or is in the open batch
-  already with the same priority, reads and writes. A refused script saves nothing. No two in a batch
-  share a name, and the open batch turns a transaction away just when a different one has its name.
+  already with the same priority, reads, scans and writes. A refused script saves nothing. No two in a
+  batch share a name, and the open batch turns a transaction away just when a different one has its
+  name.
 - `submit` saves nothing if an odd space was found, unless it's in the key of a record that exists.
   Finding them is only tested.
 - A commit leaves each record just as running the accepted transactions in order would, and a
@@ -105,8 +153,9 @@ when it keeps these rules (src/rules.stet and src/guarantees.stet):
 - A commit adds one to each rejected name's count of past rejections, clears each accepted name's,
   and leaves the rest alone. A transaction joins a batch with just its name's count.
 - A report gives the whole of its plan (src/wording.stet): each place in the order, each rejection,
-  and each member of each cycle, with a record that it read and the next one writes. What it says of
-  first-come validation is right too.
+  and each member of each cycle, with a record that it read and the next one writes, or a group that
+  it scanned and a key that the next one writes there. What it says of first-come validation is right
+  too.
 - What `commit` keeps and prints is the report on the very plan that it commits. It, `submit` and
   `withdraw` don't print their results until their saves have returned.
 
@@ -127,11 +176,11 @@ database that has been loaded, and stop where a change or a report is handed to 
 - That commands which run at once act as if they took turns, as a withdrawal and a commit have to, and
   that readers don't keep a change waiting. All that's proved here is that no lock is shared.
 - Reading scripts and finding their odd spaces, that a script's transactions arrive in its order, the
-  wording of receipts and errors, and what `preview`, `report` and `show` print.
+  wording of receipts and errors, and what `preview`, `report`, `show` and `list` print.
 - That the parts work together. Drawn histories of many batches, with retries, repeats, withdrawals,
-  deletes, stale reads, long cycles and power cuts, go through the commands and through a model that
-  shares no code with them (src/model.tests). The model reads each printed cycle back, and checks that
-  it's real.
+  deletes, scans, stale reads, long cycles and power cuts, go through the commands and through a model
+  that shares no code with them (src/model.tests). The model reads each printed cycle back, and checks
+  that it's real.
 
 ## Size
 
@@ -140,6 +189,11 @@ million records. Planning is close to linear for a batch with no cycles: a milli
 in 7 seconds. It can be quadratic where cycles tie most of a batch together, and other commands wait
 for a commit. Tangled batches took 0.3 seconds for 10,000 transactions, and 52 seconds for 100,000.
 Two transactions of 40,000 records each, in the cycles of 40,000 others, took 17 seconds.
+
+In planning, a scanned group counts as one record, however many it holds. With a million records, each
+of these commits in under 2 seconds (test/scans.sh): 100,000 transactions scan a group of 100,000
+records while 100,000 others write in it; 100,000 each scan that group and add to it; and 100,000 each
+scan and write in a small group of their own.
 
 A report can be quadratic too, since every rejection's cycle is printed whole. With 5,000 transactions
 that each lose to a chain of 5,000 others, it's 1.5 GB, and takes 10 seconds and 3 GB of memory. A

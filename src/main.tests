@@ -36,16 +36,18 @@ fn failure(exit_code: u8, message: Str) -> CommandResult {
 const readme: [u8] = embed "../README.md"
 const schedule: [u8] = embed "../examples/schedule.txt"
 const changes: [u8] = embed "../examples/changes.txt"
+const bookings: [u8] = embed "../examples/bookings.txt"
+
+fn indented(text: Str) -> Text {
+  text.lines().map(line => if line == "" { "\n" } else { "    {line}\n" }).join("")
+}
 
 test "the README's example prints what it says" with scenarios {
   with_database(() => {
     expect run_command("submit db", input: schedule).exit_code == 0
     _ = output_of("commit db")
     expect run_command("submit db", input: changes).exit_code == 0
-    quoted = output_of("commit db")
-      .lines()
-      .map(line => if line == "" { "\n" } else { "    {line}\n" })
-      .join("")
+    quoted = indented(output_of("commit db"))
     expect readme.contains("prints:\n\n{quoted}\n|")
     expect output_of("show db") == """
       cast/mara@1 called at 07:30
@@ -55,6 +57,14 @@ test "the README's example prints what it says" with scenarios {
       scene/14@2 13:00 in the diner
 
       """
+  })
+}
+
+test "the README's double booking is prevented as it says" with scenarios {
+  with_database(() => {
+    expect output_of("list db booking/diner/") == "booking/diner/@0:0\n"
+    expect run_command("submit db", input: bookings).exit_code == 0
+    expect readme.contains("prints:\n\n{indented(output_of("commit db"))}\nNarrower")
   })
 }
 
