@@ -39,9 +39,11 @@ pub fn Conflicts.of(scanned: Survey, batch: [Transaction], members: [Size]) -> C
     }
   }
 
-  for scanner in members {
-    for group, _ in batch[scanner].scans {
-      if group_nodes.get(group) is some(node) { edges.push((scanner, node)) }
+  if not group_nodes.is_empty() {
+    for scanner in members {
+      for group, _ in batch[scanner].scans {
+        if group_nodes.get(group) is some(node) { edges.push((scanner, node)) }
+      }
     }
   }
 

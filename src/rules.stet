@@ -175,7 +175,10 @@ fn check_reads(records: Records, batch: [Transaction], order: [Size]) -> Bool {
 
 fn check_scans(records: Records, scanned: Survey, batch: [Transaction], order: [Size]) -> Bool {
   proved require scanned.has_stamps_of(records, batch) and scanned.has_writes_of(batch)
+  proved require every index in order { index < batch.size }
   claim result == keeps_scans_true(records, batch, order)
+
+  if scanned.stamps.is_empty() { return true }  // This only saves a pass over the batch.
 
   var written = Set<Text>()
   for place, index in order {
