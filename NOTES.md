@@ -1,7 +1,11 @@
 # Notes
 
 ## Open questions about the spec
-None.
+- **Should a higher standing ever lose the last word?** The last word can clash with rules 1 and 10.
+  Say Ana (priority 5) reads and writes `call/mara`, and Di (priority 0) just writes it. Ana's read is
+  only true if she goes first, and rule 11 forbids rejecting either. So Ana goes first, Di's value
+  stands, and the report doesn't remark on it. The other way out would be to reject Di. The rules
+  below on knots, which say whose wait gives way, are our choice too.
 
 ## Rules that must always hold
 1. Everything that an accepted transaction read is still true at its place in the chosen order.
@@ -18,6 +22,9 @@ None.
 9. Withdrawing changes no record, no count of rejections and no other transaction.
 10. At an accepted transaction's place in the order, each group that it scanned holds exactly the
     records that `list` printed with that stamp: none added, changed or gone.
+11. Who has the last word never changes who is accepted or rejected.
+12. After a commit, every record is just what running the accepted transactions in the printed order
+    would leave.
 
 ## Other rules that a user would notice
 - A batch stays open until someone runs `commit`. Committing an empty one does nothing.
@@ -26,9 +33,15 @@ None.
   the count starts again once that name is accepted.
 - Standing breaks cycles, so one transaction can cost several of lower standing their places, and
   first-come validation may then accept more.
-- If two accepted transactions write a record that neither has read, the later one in the order has
-  the last word. To guard against that, read the record too.
-- Each place in the order goes to the earliest arrival that has nobody left to wait for.
+- Each place in the order goes to the earliest arrival that has nobody left to wait for. An accepted
+  transaction waits for the accepted ones who read or scanned what it writes, and for those of lower
+  standing who write or delete a record that it does.
+- Accepted transactions whose waits lead from each to all the others are a *knot*. Only a wait for a
+  lower standing, between two in one knot, ever gives way.
+- In a knot, those waits are granted in two rounds, each from the highest standing down, with ties in
+  order of arrival. In the first, a transaction gets all of its waits on a record, or none if one would
+  close a cycle. So one that can't have the last word anyway doesn't take it from the next highest. In
+  the second, it gets each other wait that closes no cycle.
 - A script joins the batch whole or not at all. It's refused if a transaction has no `end`, reads a
   record twice, writes one twice or scans a group twice, or if two have the same name.
 - Sending a transaction again while its batch is open changes nothing, whatever the order of its
