@@ -6,13 +6,13 @@
 // conflict.
 //
 // A scanned group gets a node of the same kind, between its scanners and all who write in it. So
-// to those who use the graph, it's one more record.
+// as far as cycles go, it's one more record.
 import graph { Graph }
 import ./survey { Survey }
 import ./transactions { Transaction }
 
-// The first nodes are the batch's transactions, and the rest are records.
-pub data Conflicts { transaction_count: Size, forward: Graph, backward: Graph }
+// The first nodes are the batch's transactions, then come the records, and then the groups.
+pub data Conflicts { transaction_count: Size, first_group: Size, forward: Graph, backward: Graph }
 
 // Only the `members` of the batch get edges.
 pub fn Conflicts.of(scanned: Survey, batch: [Transaction], members: [Size]) -> Conflicts {
@@ -47,8 +47,9 @@ pub fn Conflicts.of(scanned: Survey, batch: [Transaction], members: [Size]) -> C
     }
   }
 
-  forward = graph_of(batch.size + record_nodes.size + group_nodes.size, edges)
-  Conflicts { transaction_count: batch.size, backward: forward.reversed(), forward }
+  first_group = batch.size + record_nodes.size
+  forward = graph_of(first_group + group_nodes.size, edges)
+  Conflicts { transaction_count: batch.size, first_group, backward: forward.reversed(), forward }
 }
 
 pub fn graph_of(node_count: Size, edges: [(Int, Int)]) -> Graph {

@@ -1,0 +1,69 @@
+// Decides whose waits give way in a knot, where accepted transactions all wait for each other.
+//
+// A wait for a reader or a scanner never does, or what it saw wouldn't be true at its place. So
+// it has to be a wait for a lower standing.
+import bitset { BitSet }
+import ./conflicts { Conflicts }
+import ./transactions { Transaction }
+
+// Returns the members in an order that keeps the waits which are granted. Each of the rest would
+// close a cycle with those.
+pub fn untangle(conflicts: Conflicts, batch: [Transaction], members: [Size]) -> List<Size> {
+  ranking = members.sorted_by(member => (-batch[member].standing(), member))
+  var readers = Map<Size, BitSet>(), writers = Map<Size, BitSet>()
+  for rank, member in ranking {
+    for record in conflicts.forward.successors(member) {
+      readers.get_or_insert(record, BitSet.new()).add(rank)
+    }
+
+    for record in conflicts.backward.successors(member) {
+      if record < conflicts.first_group { writers.get_or_insert(record, BitSet.new()).add(rank) }
+    }
+  }
+
+  var granted = Granted { behind: List.filled_by(ranking.size, rank => BitSet.of([rank])) }
+  for rank, member in ranking {
+    var waits = BitSet.new()
+    for record in conflicts.backward.successors(member) {
+      if readers.get(record) is some(ahead) { waits.add_all(ahead) }
+    }
+
+    granted.add(rank, waits)
+  }
+
+  for round in Round.all {
+    for rank, member in ranking {
+      first_lower = ranking.partition_point(it => batch[it].standing() >= batch[member].standing())
+      var lower = BitSet.new(), waits = BitSet.new()
+      _ = lower.add_range(first_lower, ranking.size)
+      for record in conflicts.backward.successors(member) {
+        var wanted = copy writers.get(record) else continue
+        wanted.retain_all(lower)
+        if round is :last_words and wanted.has_any(granted.behind[rank]) { continue }
+        waits.add_all(wanted)
+      }
+
+      waits.remove_all(granted.behind[rank])
+      granted.add(rank, waits)
+    }
+  }
+
+  // Whoever has to precede another has more behind it.
+  ranks = List<Size>.filled_by(ranking.size, rank => rank)
+  ranks.sorted_by(rank => -granted.behind[rank].count()).map(rank => ranking[rank])
+}
+
+// At first a member gets all of its waits on a record or none. Otherwise one that can't have the
+// last word anyway could pull the next highest ahead, and leave the last word to the lowest.
+type Round = last_words | leftovers
+
+// Members are known here by their rank. `behind` has, for each one, itself and all who wait for it,
+// whether directly or through others.
+type Granted { behind: List<BitSet> }
+
+fn Granted.add(edit self, waiter: Size, ahead: BitSet) {
+  followers = copy @behind[waiter]
+  for edit behind in @behind {
+    if behind.has_any(ahead) { behind.add_all(followers) }
+  }
+}
