@@ -80,8 +80,10 @@ pub fn Model.is_stale(self, request: Request) -> Bool {
 }
 
 // The highest standing comes first, and a tie stays in order of arrival.
-pub fn Model.ranking(self) -> List<Request> {
-  @open.sorted_by(request => -i128(request.priority) - @past_rejections(request.name))
+pub fn Model.ranking(self) -> List<Request> { @open.sorted_by(request => -@standing(request)) }
+
+fn Model.standing(self, request: Request) -> i128 {
+  i128(request.priority) + @past_rejections(request.name)
 }
 
 // What a commit would do now.
@@ -93,7 +95,48 @@ pub fn Model.outcome(self) -> Outcome {
     if readers_first(members) is some(longer) { order = longer }
   }
 
-  Outcome { rejected: @open.filter(request => not order.has(request)), order }
+  accepted = @open.filter(request => order.has(request))
+  places = final_order(accepted, accepted.map(request => @standing(request)))
+  Outcome {
+    order: places.map(at => copy accepted[at]),
+    rejected: @open.filter(request => not order.has(request)),
+  }
+}
+
+// Takes the accepted requests in order of arrival, and returns their positions in the order that
+// they run. It lists every wait, and knows nothing of knots.
+pub fn final_order(accepted: [Request], standings: [i128]) -> List<Size> {
+  everyone = List<Size>.filled_by(accepted.size, at => at)
+  var waits_for = accepted.map(writer => everyone.filter(at => spoils(writer, accepted[at])))
+  for is_first_round in [true, false] {
+    for higher in everyone.sorted_by(at => -standings[at]) {
+      for key, _ in accepted[higher].writes {
+        lower =
+          everyone.filter(at => standings[at] < standings[higher] and accepted[at].writes.has(key))
+        possible = lower.filter(at => not is_held_up_by(waits_for, at, higher))
+        if is_first_round and possible != lower { continue }
+        waits_for[higher].extend(possible)
+      }
+    }
+  }
+
+  var waiting = everyone, order = List<Size>()
+  while waiting.find_where(at => waits_for[at].all(other => order.has(other))) is some(ready) {
+    order.push(waiting.remove(ready))
+  }
+
+  order
+}
+
+// Whether the one waits for the other, directly or not.
+pub fn is_held_up_by(waits_for: [List<Size>], waiter: Size, other: Size) -> Bool {
+  var ahead: List<Size> = [waiter], done = 0
+  while done < ahead.size {
+    for next in waits_for[ahead[done]] { _ = ahead.push_unique(next) }
+    done += 1
+  }
+
+  ahead.has(other)
 }
 
 pub fn Model.first_come(self) -> List<Request> {

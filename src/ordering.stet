@@ -1,16 +1,86 @@
-// Puts the accepted transactions in an order where readers come before those who overwrite them.
+// Puts the accepted transactions in an order where readers come before those who overwrite them,
+// and the higher standing has the last word on a record wherever that leaves room.
 import graph { Graph }
 import ./conflicts { Conflicts, graph_of }
+import ./knots
+import ./transactions { Transaction }
 
-// Each place goes to the earliest arrival that has nobody left to wait for. There mustn't be a
-// cycle among the accepted transactions.
-pub fn readers_first(conflicts: Conflicts, is_accepted: [Bool]) -> List<Size> {
-  precedes = accepted_graph(conflicts, is_accepted)
+// Each place goes to the earliest arrival that has nobody left to wait for. Reads and scans mustn't
+// make a cycle among the accepted transactions.
+pub fn arrange(conflicts: Conflicts, batch: [Transaction], is_accepted: [Bool]) -> List<Size> {
+  reads = accepted_graph(conflicts, is_accepted)
+  var contests = contests_among(conflicts, batch, is_accepted)
+  if contests.is_empty() { return line_up(reads, is_accepted) }
+
+  turns = settle_turns(conflicts, batch, with_turns(reads, batch, contests))
+  for edit writers in contests { writers.sort_by_int(writer => turns[writer]) }
+  line_up(with_turns(reads, batch, contests), is_accepted)
+}
+
+// The accepted writers of each record where they differ in standing, from the lowest up.
+fn contests_among(
+  conflicts: Conflicts,
+  batch: [Transaction],
+  is_accepted: [Bool],
+) -> List<List<Size>> {
+  var contests = List<List<Size>>()
+  for record in conflicts.transaction_count..conflicts.first_group {
+    everyone = conflicts.forward.successors(record)
+    if everyone.size < 2 { continue }
+
+    var writers: List<Size> = everyone.filter(it => is_accepted[it]).map(it => Size(it))
+    if writers.all(writer => batch[writer].standing() == batch[writers[0]].standing()) { continue }
+    writers.sort_by(writer => batch[writer].standing())
+    contests.push(writers)
+  }
+
+  contests
+}
+
+// Makes each contest's writers go in the order that they're listed, but for neighbors of equal
+// standing. A new node between one standing and the next saves an edge for each pair.
+fn with_turns(reads: Graph, batch: [Transaction], contests: [List<Size>]) -> Graph {
+  var edges = List<(Int, Int)>(), node_count = reads.node_count
+  for node in 0..reads.node_count {
+    for next in reads.successors(node) { edges.push((node, next)) }
+  }
+
+  for writers in contests {
+    peers = writers.chunks_by(writer => batch[writer].standing())
+    for at in 1..peers.size {
+      for earlier in peers[at - 1] { edges.push((earlier, node_count)) }
+      for later in peers[at] { edges.push((node_count, later)) }
+      node_count += 1
+    }
+  }
+
+  graph_of(node_count, edges)
+}
+
+// Numbers the transactions so that each comes after all whom it `waits` for, except where a wait
+// has to give way in a knot.
+fn settle_turns(conflicts: Conflicts, batch: [Transaction], waits: Graph) -> List<Int> {
+  knot_of = waits.strongly_connected_components().labels  // A higher label goes earlier.
+  var line = List<Size>.filled_by(batch.size, index => index)
+  line.sort_by_int(index => -Int(knot_of[index]))
+
+  var turns = List.filled(batch.size, 0), next_turn = 0
+  for knot in line.chunks_by(index => knot_of[index]) {
+    for index in if knot.size > 1 { knots.untangle(conflicts, batch, knot) } else { copy knot } {
+      turns[index] = next_turn
+      next_turn += 1
+    }
+  }
+
+  turns
+}
+
+fn line_up(precedes: Graph, is_accepted: [Bool]) -> List<Size> {
   var waiting_for = List.filled(precedes.node_count, 0)
   for node in precedes.targets { waiting_for[node] += 1 }
 
-  // A record takes no place in the order, so it goes ahead of every transaction that's ready.
-  count = conflicts.transaction_count
+  // Any other node takes no place in the order, so it goes ahead of every transaction that's ready.
+  count = is_accepted.size
   var ready = Heap<Size>(), order = List<Size>()
   for node, waits in waiting_for {
     if waits == 0 { ready.push(node, (a, b) => goes_first(a, b, count)) }

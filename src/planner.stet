@@ -36,7 +36,7 @@ fn propose(records: Records, batch: [Transaction]) -> Plan {
     if admissions.admit_or_find_cycle(index) is some(ring) { verdicts[index] = :cycle(ring) }
   }
 
-  order = ordering.readers_first(conflicts, verdicts.map(verdict => verdict is none))
+  order = ordering.arrange(conflicts, batch, verdicts.map(verdict => verdict is none))
   for place, index in order { verdicts[index] = :accepted(place) }
   Plan { order, verdicts: verdicts.map(verdict => verdict else panic("a cycle was admitted")) }
 }

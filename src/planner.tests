@@ -1,4 +1,5 @@
 import random
+import ./model { Request }
 import ./rules { Plan }
 import ./samples { change, sample_records, scanner }
 import ./transactions { Transaction }
@@ -67,6 +68,36 @@ test "a cycle goes to priority plus past rejections, and then to the first to ar
   expect plan_for([rival(Int.max_value(), 0), rival(Int.max_value(), 1)]).order == [1]
 }
 
+fn writer(priority: Int, past_rejections: Size) -> Transaction {
+  Transaction { ..change("writer", "", "a", priority), past_rejections }
+}
+
+test "the last word goes to priority plus past rejections, and then to the last to arrive" {
+  expect plan_for([writer(1, 0), writer(0, 0)]).order == [1, 0]
+  expect plan_for([writer(2, 0), writer(0, 2)]).order == [0, 1]
+  expect plan_for([writer(0, 3), writer(2, 0)]).order == [1, 0]
+  expect plan_for([writer(0, 0), writer(Int.min_value(), 0)]).order == [1, 0]
+  expect plan_for([writer(Int.max_value(), 1), writer(Int.max_value(), 0)]).order == [1, 0]
+}
+
+test "equal standings add no wait, and neither do different records in one group" {
+  expect plan_for([change("ana", "", "a b"), change("ben", "", "a"), change("cy", "b", "")]).order
+    == [1, 2, 0]
+  in_group = [scanner("cy", "x/", ""), change("ana", "", "x/1", 5), change("di", "", "x/2")]
+  expect plan_for(in_group).order == [0, 1, 2]
+}
+
+test "a rejected transaction makes nobody wait, and links nobody" {
+  loser = change("loser", each("moved", "c"), "a b c", 3)
+  batch = [change("ana", "", "a", 5), loser, change("di", "", "b"), change("cy", "c", "c", 9)]
+  expect plan_for(batch).order == [0, 2, 3]
+}
+
+test "a higher standing that read the record goes first, and the rest still take turns" {
+  batch = [change("ben", "", "a", 3), change("ana", "a", "a", 5), change("di", "", "a")]
+  expect plan_for(batch).order == [1, 2, 0]
+}
+
 // The model knows nothing of graphs. It keeps running the first member whose writes would spoil no
 // other waiting member's reads, and returns none if it gets stuck.
 fn model_order(batch: [Transaction], members: [Size]) -> List<Size>? {
@@ -94,7 +125,19 @@ fn model_plan(batch: [Transaction]) -> List<Size> {
     if model_order(batch, order + [candidate]) is some(longer) { order = longer }
   }
 
-  order
+  accepted = order.sorted()
+  standings = accepted.map(i => i128(batch[i].priority) + batch[i].past_rejections)
+  model.final_order(accepted.map(i => request_for("{i}", batch[i])), standings)
+    .map(at => accepted[at])
+}
+
+// Only its keys and groups matter to the order.
+fn request_for(name: Str, transaction: Transaction) -> Request {
+  var request = Request { name }
+  for key, _ in transaction.reads { request.reads[key] = 0 }
+  for group, _ in transaction.scans { request.scans[group] = "" }
+  for key, _ in transaction.writes { request.writes[key] = none }
+  request
 }
 
 test "matches the model on every batch of three transactions over two records" {
@@ -111,6 +154,15 @@ test "matches the model on every batch of three transactions over a group inside
 
   batch = [shapes[each(0..16)], shapes[each(0..16)], shapes[each(0..16)]]
   expect plan_for(batch).order == model_plan(batch)
+}
+
+test "matches the model on every batch of three standings over two records" {
+  shapes = ["", "a", "b"].flat_map(reads => ["a", "b", "a b"].map(it => change("", reads, it)))
+  var batch = [shapes[each(0..9)], shapes[each(0..9)], shapes[each(0..9)]]
+  for priorities in [[0, 1, 2], [2, 1, 0], [1, 2, 0], [1, 0, 1], [0, 1, 0]] {
+    for at, priority in priorities { batch[at].priority = priority }
+    expect plan_for(batch).order == model_plan(batch)
+  }
 }
 
 // Few keys make short cycles, and many keys make long ones.
