@@ -4,12 +4,11 @@
 // it has to be a wait for a lower standing.
 import bitset { BitSet }
 import ./conflicts { Conflicts }
-import ./transactions { Transaction }
 
 // Returns the members in an order that keeps the waits which are granted. Each of the rest would
 // close a cycle with those.
-pub fn untangle(conflicts: Conflicts, batch: [Transaction], members: [Size]) -> List<Size> {
-  ranking = members.sorted_by(member => (-batch[member].standing(), member))
+pub fn untangle(conflicts: Conflicts, standings: [i128], members: [Size]) -> List<Size> {
+  ranking = members.sorted_by(member => (-standings[member], member))
   var readers = Map<Size, BitSet>(), writers = Map<Size, BitSet>()
   for rank, member in ranking {
     for record in conflicts.forward.successors(member) {
@@ -33,7 +32,7 @@ pub fn untangle(conflicts: Conflicts, batch: [Transaction], members: [Size]) -> 
 
   for round in Round.all {
     for rank, member in ranking {
-      first_lower = ranking.partition_point(it => batch[it].standing() >= batch[member].standing())
+      first_lower = ranking.partition_point(it => standings[it] >= standings[member])
       var lower = BitSet.new(), waits = BitSet.new()
       _ = lower.add_range(first_lower, ranking.size)
       for record in conflicts.backward.successors(member) {

@@ -7,7 +7,8 @@ import ./transactions { Transaction }
 fn untangled(batch: [Transaction]) -> Text {
   everyone = List<Size>.filled_by(batch.size, index => index)
   conflicts = Conflicts.of(Survey.of(Map(), batch), batch, everyone)
-  untangle(conflicts, batch, everyone).map(index => batch[index].name).join(" ")
+  standings = batch.map(member => member.standing())
+  untangle(conflicts, standings, everyone).map(index => batch[index].name).join(" ")
 }
 
 test "a reader or a scanner stays ahead of a lower standing who overwrites what it saw" {

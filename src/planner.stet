@@ -30,13 +30,14 @@ fn propose(records: Records, batch: [Transaction]) -> Plan {
   }
 
   conflicts = Conflicts.of(scanned, batch, candidates)
-  candidates.sort_by(index => -batch[index].standing())  // A tie stays in order of arrival.
+  standings = batch.map(transaction => transaction.standing())
+  candidates.sort_by(index => -standings[index])  // A tie stays in order of arrival.
   var admissions = Admissions.new(conflicts)
   for index in candidates {
     if admissions.admit_or_find_cycle(index) is some(ring) { verdicts[index] = :cycle(ring) }
   }
 
-  order = ordering.arrange(conflicts, batch, verdicts.map(verdict => verdict is none))
+  order = ordering.arrange(conflicts, standings, verdicts.map(verdict => verdict is none))
   for place, index in order { verdicts[index] = :accepted(place) }
   Plan { order, verdicts: verdicts.map(verdict => verdict else panic("a cycle was admitted")) }
 }

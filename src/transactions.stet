@@ -49,7 +49,8 @@ pub spec fn has_distinct_names(batch: [Transaction]) -> Bool {
 
 pub fn version_of(records: Records, key: Str) -> Version { records.get(key)?.version else 0 }
 
-// Who wins a cycle. Each rejection is worth a point of priority, so nobody has to lose forever.
+// Who wins a cycle, and who has the last word. Each rejection is worth a point of priority, so
+// nobody has to lose forever.
 pub fn Transaction.standing(self) -> i128 { i128(@priority) + @past_rejections }
 
 // Returns a record that has changed since this transaction read it.
