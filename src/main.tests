@@ -751,6 +751,20 @@ test "the higher standing has the last word" with scenarios {
   })
 }
 
+// Before standing gave the last word, a build committed ana (priority 5) and then di, who both
+// write call/mara. It left the same two in the open batch.
+const old_order: [(Str, [u8])] = embed "../test/old-order/"
+
+test "an earlier batch keeps its order, and an open one is committed by standing" with scenarios {
+  scenarios.run(main, autostart: false, files: scripts, () => {
+    for (name, contents) in old_order { scenarios.write_file("db/{name}", contents) }
+    expect output_of("show db") == "call/mara@1 09:00\n"
+    expect output_of("commit db").ends_with("Order:\n  1. di\n  2. ana\n")
+    expect output_of("show db") == "call/mara@2 06:00\n"
+    expect output_of("report db 1").ends_with("Order:\n  1. ana\n  2. di\n")
+  })
+}
+
 test "each failure has its message and exit code" with scenarios {
   with_database(() => {
     expect run_command("show db a@1")
