@@ -112,3 +112,35 @@ proof fn cycle_has_no_order(batch: [Transaction], members: [Size], places: [Int]
     }
   }
 }
+
+// The rules leave no choice of who is accepted. So however the order is chosen, and whoever has the
+// last word, a commit accepts and rejects the same transactions.
+pub proof fn accepts_the_same(
+  records: Records,
+  batch: [Transaction],
+  one: Plan,
+  other: Plan,
+  index: Size,
+) {
+  require is_sound(records, batch, one), is_sound(records, batch, other), index < batch.size
+  require one.order.has(index)
+  claim other.order.has(index)
+  decreases (
+    Int.max_value() + Int.max_value() - batch[index].priority - batch[index].past_rejections,
+    index,
+  )
+
+  prove rules.is_justified(records, batch, other, index)
+
+  if other.verdicts[index] is :cycle(ring) {
+    // Those it lost to outrank it, so both plans accept them, and `one` would hold the whole cycle.
+    prove every at in 1..ring.size { one.order.has(ring[at]) } by {
+      accepts_the_same(records, batch, other, one, ring[at])
+    }
+
+    spec places =
+      one.verdicts.map(verdict => if verdict is :accepted(place) { Int(place) } else { 0 })
+    prove keeps_readers_ahead(batch, one.order, places)
+    cycle_has_no_order(batch, one.order, places, ring)
+  }
+}
