@@ -130,8 +130,6 @@ pub proof fn accepts_the_same(
     index,
   )
 
-  prove rules.is_justified(records, batch, other, index)
-
   if other.verdicts[index] is :cycle(ring) {
     // Those it lost to outrank it, so both plans accept them, and `one` would hold the whole cycle.
     prove every at in 1..ring.size { one.order.has(ring[at]) } by {
@@ -140,7 +138,6 @@ pub proof fn accepts_the_same(
 
     spec places =
       one.verdicts.map(verdict => if verdict is :accepted(place) { Int(place) } else { 0 })
-    prove keeps_readers_ahead(batch, one.order, places)
     cycle_has_no_order(batch, one.order, places, ring)
   }
 }
