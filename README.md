@@ -74,6 +74,19 @@ was last accepted. Transactions are admitted from the highest standing down, wit
 arrival, and one that would close a cycle with those already admitted is rejected. To try again, read
 the records afresh and submit under the same name.
 
+## The last word
+
+When accepted transactions write or delete the same record, the one of lower standing goes earlier, so
+the higher standing has the last word. If Ana sets `call/mara` to 06:00 with priority 5, and Di then
+sets it to 09:00 with priority 0, both are accepted and it's 06:00. Each place in the order goes to the
+earliest arrival that has nobody left to wait for. Equal standings add no wait, so between them the
+later in the order has the last word, and that isn't always the later to arrive.
+
+**Reads and scans come first.** If Ana had also read `call/mara`, or anything else that Di writes, she
+would have to go ahead of Di for that read to be true. Both are still accepted, and Di's 09:00 stands.
+The same can happen by way of other transactions. NOTES.md says whose wait gives way then, and the
+report's order always shows who wrote last.
+
 ## Groups
 
 A *group* is written like a key and ends with `/`. It holds every record whose key begins with it, at
@@ -134,6 +147,9 @@ when it keeps these rules (src/rules.stet and src/guarantees.stet):
 - Each transaction gets one verdict, and one that's rejected as stale did read a stale version or
   scan with a stale stamp.
 
+It's also proved that any two plans which pass accept the same transactions, so who has the last word
+can't change who is accepted.
+
 **Proved** (src/database.stet, src/groups.stet, src/report.stet and src/main.stet):
 - The stamp that's worked out for a group is its records' highest version and their number. That
   `list` prints that stamp and those records is only tested.
@@ -165,6 +181,8 @@ database that has been loaded, and stop where a change or a report is handed to 
 **Only tested:**
 - That the search always finds a plan that passes, and that its order is the one in NOTES.md. It's
   compared with a slow model. If it ever found none, `commit` would panic and save nothing.
+- That the higher standing has the last word, and that its wait only gives way to a cycle. The check
+  on each commit doesn't look at this. Knots of over 1,000 have tests of their own, but no model.
 - That what's confirmed survives, including a withdrawal, and that nothing is half saved, when a kill,
   a power cut or a disk error is simulated at each file operation. All that's proved here is that
   making a folder or replacing a file never skips its sync.
@@ -194,6 +212,10 @@ In planning, a scanned group counts as one record, however many it holds. With a
 of these commits in under 2 seconds (test/scans.sh): 100,000 transactions scan a group of 100,000
 records while 100,000 others write in it; 100,000 each scan that group and add to it; and 100,000 each
 scan and write in a small group of their own.
+
+100,000 transactions with a thousand priorities that all write one record commit in under a second,
+even where reads go against their standings. A hundred knots of 1,000 each, which are the largest that
+get the careful rule in NOTES.md, take under 2 seconds (test/last-word.sh).
 
 A report can be quadratic too, since every rejection's cycle is printed whole. With 5,000 transactions
 that each lose to a chain of 5,000 others, it's 1.5 GB, and takes 10 seconds and 3 GB of memory. A
