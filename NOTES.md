@@ -38,10 +38,10 @@
   standing who write or delete a record that it does.
 - Accepted transactions whose waits lead from each to all the others are a *knot*. Only a wait for a
   lower standing, between two in one knot, ever gives way.
-- In a knot of up to 1,000, those waits are granted in two rounds, each from the highest standing down, with ties in
-  order of arrival. In the first, a transaction gets all of its waits on a record, or none if one would
-  close a cycle. So one that can't have the last word anyway doesn't take it from the next highest. In
-  the second, it gets each other wait that closes no cycle.
+- In a knot of up to 1,000, those waits are granted in two rounds, each from the highest standing
+  down, with ties in order of arrival. In the first, a transaction gets all of its waits on a record,
+  or none if one would close a cycle. So one that can't have the last word anyway doesn't take it from
+  the next highest. In the second, it gets each other wait that closes no cycle.
 - That would be too slow for a larger knot, so it's lined up from the back. Each turn goes to the
   highest standing, and then the latest arrival, whose reads and scans nobody who's left overwrites.
   Those of different standing write each record in that order. This can give up a wait that might have

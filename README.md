@@ -84,8 +84,8 @@ later in the order has the last word, and that isn't always the later to arrive.
 
 **Reads and scans come first.** If Ana had also read `call/mara`, or anything else that Di writes, she
 would have to go ahead of Di for that read to be true. Both are still accepted, and Di's 09:00 stands.
-The same can happen by way of other transactions. NOTES.md says whose wait gives way then, and the
-report's order always shows who wrote last.
+The same can happen by way of other transactions. Those who would all wait for each other are a *knot*,
+and NOTES.md says whose wait gives way there. The report's order always shows who wrote last.
 
 ## Groups
 
