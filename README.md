@@ -135,15 +135,16 @@ there, that build may refuse it as damaged, so give every director the new one.
 
 ## What's proved, checked and tested
 
-**Checked on every commit.** The search that makes a plan is only tested, so each plan is checked
-before anything is saved. It's proved that no commit skips the check, and that a plan passes it just
-when it keeps these rules (src/rules.stet and src/guarantees.stet):
+**Checked on every commit.** A *plan* is a batch's order and the reason for each rejection. The search
+that makes one is only tested, so each plan is checked before anything is saved. It's proved that no
+commit skips the check, and that a plan passes it just when it keeps these rules (src/rules.stet and
+src/guarantees.stet):
 - Every accepted transaction's reads are still true at its place in the chosen order.
 - At that place, each group that it scanned holds exactly the records that it held at any earlier time
   when it had that stamp: none added, changed or gone.
 - A batch with no stale reads or scans and no cycles loses nobody. A cycle may mix reads and scans.
 - No transaction rejected for a cycle could be added back, in any order. Its cycle is real, and the
-  others in it are all accepted and all outrank it.
+  others in it are all accepted. Each has a higher standing, or an equal one and arrived earlier.
 - Each transaction gets one verdict, and one that's rejected as stale did read a stale version or
   scan with a stale stamp.
 
@@ -172,17 +173,22 @@ can't change who is accepted.
   and each member of each cycle, with a record that it read and the next one writes, or a group that
   it scanned and a key that the next one writes there. What it says of first-come validation is right
   too.
-- What `commit` keeps and prints is the report on the very plan that it commits. It, `submit` and
-  `withdraw` don't print their results until their saves have returned.
+- What `commit` keeps and prints is the report on the very plan that it commits.
+- `commit`, `submit` and `withdraw` don't print their results until saving has finished.
 
 These proofs are about commands that don't panic. They start from a script that has been read and a
-database that has been loaded, and stop where a change or a report is handed to src/storage.stet.
+database that has been loaded, and stop where a change or a report is handed to src/storage.stet. So
+what each change does is proved, but that the next command finds it done is only tested.
+
+They don't cover restoring a backup, after which version numbers are used again. A read or a scan from
+before the restore can then pass though its records differ, so look them up afresh.
 
 **Only tested:**
 - That the search always finds a plan that passes, and that its order is the one in NOTES.md. It's
   compared with a slow model. If it ever found none, `commit` would panic and save nothing.
-- That the higher standing has the last word, and that its wait only gives way to a cycle. The check
-  on each commit doesn't look at this. Knots of over 1,000 have tests of their own, but no model.
+- That the higher standing has the last word, except in a knot. There it can lose even where another
+  order would have let it win. The check on each commit doesn't look at this. Knots of over 1,000 have
+  tests of their own, but no model.
 - That what's confirmed survives, including a withdrawal, and that nothing is half saved, when a kill,
   a power cut or a disk error is simulated at each file operation. All that's proved here is that
   making a folder or replacing a file never skips its sync.
