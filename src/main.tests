@@ -1,4 +1,6 @@
 // These tests run the real main on a simulated machine.
+import file_details
+import io
 import random { Rng }
 import server/scenarios {
   CommandResult, check_all_or_nothing, check_concurrent, run_command, start_command,
@@ -1063,5 +1065,119 @@ test "directors who each init, submit and commit at once lose nothing" with scen
     // Each record's version is the batch that its receipt named.
     expect output_of("show db")
       == receipts.join("").replace(" is in batch ", "@").replace(".\n", " done\n")
+  })
+}
+
+fn rename(from: Path, to: Path) {
+  scenarios.main_host().run_function(() => io.rename(from, to))
+}
+
+fn symlink(target: Path, at: Path) {
+  scenarios.main_host().run_function(() => file_details.make_symlink(target, at))
+}
+
+fn files_in(folder: Str) -> Map<Text, List<u8>> {
+  scenarios.main_host().edit_disk(disk => {
+    Map.of_pairs(disk.files.filter_map((path, contents) => {
+      (copy try path.strip_prefix("{folder}/"), copy contents)
+    }))
+  })
+}
+
+// Commits a long record, and leaves ana in the open batch. With a `step` that deletes that record,
+// the next commit starts a new log.
+fn make_day(folder: Str, day: Str, step: Str) {
+  _ = output_of("init {folder}")
+  _ = output_of("submit {folder}", "transaction {day}\nwrite long/1 {day.repeat(100)}\nend")
+  _ = output_of("commit {folder}")
+  _ = output_of("submit {folder}", "transaction ana\nwrite {day} v\n{step}\nend")
+}
+
+const every_command: [(Str, Str)] = [
+  ("init DB", ""),
+  ("submit DB cy", ""),
+  ("withdraw DB ana", ""),
+  ("preview DB", ""),
+  ("commit DB", ""),
+  ("commit DB", "delete long/1"),
+  ("report DB", ""),
+  ("show DB", ""),
+  ("list DB long/", ""),
+]
+
+// The twin shows what the command does when it's left alone. The first file operation is the one
+// that finds the database, so it's the earliest that the command could know which is meant.
+test "whenever its folder is replaced, a command keeps to the database it began on" with scenarios {
+  (command, step) = each(every_command)
+  (is_link, operation) = (each(false, true), each(2..=70))
+  scenarios.run(main, autostart: false, files: scripts, () => {
+    for folder in ["monday", "twin"] { make_day(folder, "monday", step) }
+    make_day("tuesday", "tuesday", "")
+    untouched = files_in("tuesday")
+    expected = output_of(command.replace("DB", "twin"))
+
+    if is_link { symlink("monday", "db") } else { rename("monday", "db") }
+    (printed, replaced) = sim.pause_at_file_operation(
+      operation,
+      1s,
+      () => output_of(command.replace("DB", "db")),
+      _ => {
+        rename("db", if is_link { "old-link" } else { "monday" })
+        if is_link { symlink("tuesday", "db") } else { rename("tuesday", "db") }
+      },
+    )
+
+    if operation == 70 { expect replaced is none }  // So no operation was left out.
+    if replaced is none { return }
+    expect printed == expected and files_in("monday") == files_in("twin")
+    expect files_in(if is_link { "tuesday" } else { "db" }) == untouched
+  })
+}
+
+test "whenever its empty folder is replaced, `init` leaves the other database alone"
+    with scenarios {
+  operation = each(1..=40)
+  scenarios.run(main, autostart: false, files: [("db/stranger", "a file")], () => {
+    make_day("tuesday", "tuesday", "")
+    untouched = files_in("tuesday")
+    (_, replaced) = sim.pause_at_file_operation(
+      operation,
+      1s,
+      () => output_of("init db"),
+      _ => {
+        rename("db", "monday")
+        rename("tuesday", "db")
+      },
+    )
+
+    if operation == 40 { expect replaced is none }  // So no operation was left out.
+    if replaced is not none { expect files_in("db") == untouched }
+  })
+}
+
+// Its reads are of the database that it was run on.
+test "a script that's slow to arrive joins the database that `submit` began on" with scenarios {
+  with_database(() => {
+    process = start_command("submit db")
+    process.type_text("transaction ana\n")
+    scenarios.wait(1s)
+    rename("db", "monday")
+    _ = output_of("init db")
+    process.type_text("end\n")
+    process.close_input()
+    expect process.wait_for_exit(1m) == 0
+    expect output_of("preview monday").ends_with("  1. ana\n")
+    expect output_of("commit db") == "Batch 1 is empty, so there's nothing to commit.\n"
+  })
+}
+
+test "`submit` can be started before the `init` that its script waits for" with scenarios {
+  scenarios.run(main, autostart: false, () => {
+    process = start_command("submit db")
+    scenarios.wait(1s)
+    _ = output_of("init db")
+    process.type_text("transaction ana\nend\n")
+    process.close_input()
+    expect process.wait_for_exit(1m) == 0 and process.stdout() == "ana is in batch 1.\n"
   })
 }
