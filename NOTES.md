@@ -25,6 +25,7 @@
 11. Who has the last word never changes who is accepted or rejected.
 12. After a commit, every record is just what running the accepted transactions in the printed order
     would leave.
+13. A command never changes or damages a database other than the one that it was run on.
 
 ## Other rules that a user would notice
 - A batch stays open until someone runs `commit`. Committing an empty one does nothing.
@@ -78,6 +79,9 @@
   `report` show which.
 - A damaged database is refused and left as it is. Nothing repairs it. A folder that has log.0,
   log.1 or reports but no head counts as one, so `init` refuses it too.
+- `submit` finds its database before it reads the script. If there's none yet, it looks again after.
+- The folder may be reached through a symbolic link, but a link in place of one of its own files, or
+  of `reports`, is refused. It could lead into another database.
 - Each batch's report is kept forever.
 - Directors work on one machine, and protect the folder rather than its files. Each new log or report
   gets its maker's default permissions, so to share the folder, use a umask that lets the group write.

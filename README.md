@@ -125,6 +125,10 @@ in it, so Ben would have lost whichever hour he booked. Cy scanned just `booking
 
 ## Backups
 
+A command keeps to the folder that it began on. If that's renamed meanwhile, or a link to it is
+repointed, the command finishes there, and whatever has taken the name is untouched. **Don't replace
+the files inside a folder while a command runs,** since it can't tell, and may overwrite or damage them.
+
 Restore a backup whole, into an empty folder. If there's a report for the batch after the open one,
 the file `head` is out of date, and every command but `init` refuses the database as damaged. A report
 for the open batch itself is what an interrupted commit leaves, and does no harm. So a head that's at
@@ -175,6 +179,7 @@ can't change who is accepted.
   too.
 - What `commit` keeps and prints is the report on the very plan that it commits.
 - `commit`, `submit` and `withdraw` don't print their results until saving has finished.
+- A command opens at most one folder, and only changes files through that, never by their paths.
 
 These proofs are about commands that don't panic. They start from a script that has been read and a
 database that has been loaded, and stop where a change or a report is handed to src/storage.stet. So
@@ -195,6 +200,7 @@ before the restore can then pass though its records differ, so look them up afre
 - That a file which is changed, cut short, missing or swapped for another of the database's is
   reported. A report is known by its checksum and its title, so one on the same batch number from
   another copy of the database isn't noticed.
+- That a command finishes where it began, when its folder is replaced at each file operation.
 - That a head which is two or more commits old is refused, and that commits which overtake a reader
   aren't taken for one.
 - That commands which run at once act as if they took turns, as a withdrawal and a commit have to, and

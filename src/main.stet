@@ -58,19 +58,44 @@ claim before Store.save(store, change) {
 claim never uses files except [
   files.read,
   storage.create,
+  storage.find,
   storage.read,
   Store.open,
   Store.save,
   Store.save_report,
 ]
 
+// A command opens just one folder, and only changes files through that, never by their paths.
+claim before io.Folder.open_to_edit(_) { not (io.Folder.open_to_edit returned _) }
+
+claim never uses files except [
+  io.reader_or_stdin,
+  io.Reader.each_line,
+  io.make_folders,
+  io.Folder.open_to_edit,
+  io.Folder.exists,
+  io.Folder.lock,
+  io.Folder.make_folders,
+  io.Folder.open,
+  io.Folder.open_to_write,
+  io.Folder.read,
+  io.Folder.remove,
+  io.Folder.save,
+  io.Folder.sync,
+  io.File.read_exact,
+  io.File.resize,
+  io.File.sync,
+  io.File.write_at,
+]
+
 // No folder is made, and no file is replaced, in the quick way that a power cut could undo.
 claim before io.make_folders(_, is_durable) { is_durable }
-claim before io.save(_, _, is_durable) { is_durable }
+claim before io.Folder.make_folders(durable: is_durable) { is_durable }
+claim before io.Folder.save(durable: is_durable) { is_durable }
 
 // Every command waits its turn. Holders of a shared lock can overlap without end, and so keep out
 // whoever wants to save a change.
-claim before io.lock(_, _, is_shared) { not is_shared }
+claim before io.Folder.lock(shared: is_shared) { not is_shared }
 
 data BadKey { key: Text }
 data BadGroup { group: Text }
@@ -117,12 +142,16 @@ fn submit(folder: Path, script_path: Path?) -> Text {
 
   claim Store.open.calls.size <= 1 and Store.save.calls.size <= 1
 
-  // The script is read first, so that a slow pipe keeps nobody else waiting.
+  // The folder may be replaced while a slow script arrives, so it's found now. If that fails, it's
+  // tried again below, since a mistake in the script is reported first.
+  found: io.Folder? = storage.find(folder) catch _ { none }
+
+  // The script is read before the lock is taken, so that a slow pipe keeps nobody else waiting.
   var parser = script.Parser.new()
   io.reader_or_stdin(script_path).each_line(line => parser.add_line(line))
   given = parser.finish()
 
-  store = Store.open(folder)
+  store = Store.open(found else storage.find(folder))
   given.check_spaces(store.database.records)
   submitted = take given.transactions
   number = store.database.open_batch_number()
@@ -156,7 +185,7 @@ fn withdraw(folder: Path, names: [Text]) -> Text {
   // It's the way out of a batch that's too large to plan or explain.
   claim planner.choose never called and report.describe never called
 
-  store = Store.open(folder)
+  store = Store.open(storage.find(folder))
   if store.database.first_absent(names) is some(name) { fail NotInBatch { name } }
 
   number = store.database.open_batch_number()
@@ -167,7 +196,7 @@ fn withdraw(folder: Path, names: [Text]) -> Text {
 }
 
 fn preview(folder: Path) -> Text {
-  state = storage.read(folder)
+  state = storage.read(storage.find(folder))
   plan = planner.choose(state.records, state.batch)
   title = "Batch {state.open_batch_number()}, if it's committed now"
   report.describe(title, state.records, state.batch, plan)
@@ -193,7 +222,7 @@ fn commit(folder: Path) -> Text {
       or (Store.save returned _ and last Store.save_report(_, kept) returned _ and result == kept)
   }
 
-  store = Store.open(folder)
+  store = Store.open(storage.find(folder))
   state = store.database
   number = state.open_batch_number()
   if state.batch.is_empty() {
@@ -210,7 +239,7 @@ fn commit(folder: Path) -> Text {
 fn show(folder: Path, keys: [Text]) -> Text {
   if keys.first_where(key => not script.is_key(key)) is some(key) { fail BadKey { key } }
 
-  state = storage.read(folder)
+  state = storage.read(storage.find(folder))
   var output = ""
   for key in if keys.is_empty() { state.records.keys().sorted() } else { copy keys } {
     match state.records.get(key) {
@@ -229,7 +258,7 @@ fn list(folder: Path, names: [Text]) -> Text {
     wanted.add(group)
   }
 
-  state = storage.read(folder)
+  state = storage.read(storage.find(folder))
   stamps = wanted.stamps(state.records)
   contents = wanted.contents(state.records)
   var output = ""
@@ -263,7 +292,7 @@ fn run(command: Command) -> Text {
     :withdraw(folder, names) => withdraw(folder.path(), names)
     :preview(folder) => preview(folder.path())
     :commit(folder) => commit(folder.path())
-    :report(folder, options) => storage.read_report(folder.path(), options.batch)
+    :report(folder, options) => storage.read_report(storage.find(folder.path()), options.batch)
       else fail NotCommitted {}
     :show(folder, keys) => show(folder.path(), keys)
     :list(folder, names) => list(folder.path(), names)

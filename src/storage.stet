@@ -6,6 +6,9 @@
 //
 // A change takes effect at the moment that `head` is replaced, which is after the log is synced.
 // So whatever a crash leaves is past the end that counts, and a fault before that end is damage.
+//
+// A path can come to name another database at any moment. So a command opens its folder once, and
+// reaches every file through that.
 import bytes { Bytes }
 import crc
 import io
@@ -24,21 +27,27 @@ type LogNumber = Int where 0 <= it <= 1
 Head is Bytes { is_saved = true }
 
 // A database that's open for one change. Every other command waits until it's dropped.
-pub type Store { folder: Path, lock: io.Lock, head: Head, pub readonly database: Database }
+pub type Store { folder: io.Folder, lock: io.Lock, head: Head, pub readonly database: Database }
 
 // Leaves a database that's already there as it is.
-pub fn create(folder: Path) {
-  io.make_folders(folder)
-  _lock = io.lock("{folder}/")
+pub fn create(path: Path) {
+  io.make_folders(path)
+  folder = find(path)
+  _lock = folder.lock()
   _ = read_head(folder) catch Fault.no_database {
-    save_sealed("{folder}/head", bytes.encode(Head {}))
+    save_sealed(folder, "head", bytes.encode(Head {}))
     return
   }
 }
 
+// Even a reader opens the folder to edit, since the lock needs that.
+pub fn find(path: Path) -> io.Folder {
+  io.Folder.open_to_edit(path) catch io.Error { reason: :missing, .. } { fail Fault.no_database }
+}
+
 // Others only wait while the files are read, and not for the replay, which takes far longer.
-pub fn read(folder: Path) -> Database {
-  held = lock(folder)
+pub fn read(folder: io.Folder) -> Database {
+  held = folder.lock()
   head = read_head(folder)
   log = read_log(folder, head)
   _ = take held
@@ -46,12 +55,12 @@ pub fn read(folder: Path) -> Database {
   if later_report(folder, state) is none { return state }
 
   // Either the head is old, or others have made two commits since. Only the lock can settle which.
-  _lock = lock(folder)
+  _lock = folder.lock()
   load(folder, read_head(folder))
 }
 
-pub fn Store.open(folder: Path) -> Store {
-  held = lock(folder)
+pub fn Store.open(take folder: io.Folder) -> Store {
+  held = folder.lock()
   head = read_head(folder)
   state = load(folder, head)
   remove_unused_log(folder, head)  // A crash may have left one.
@@ -84,20 +93,20 @@ pub fn Store.save(take self, take change: Change) {
 // Call this before the commit is saved, so that no committed batch is ever without its report. If
 // the commit then isn't saved, the next one replaces the report.
 pub fn Store.save_report(self, text: Str) {
-  io.make_folders("{@folder}/reports")
-  save_sealed("{@folder}/reports/{@database.open_batch_number()}", text)
+  @folder.make_folders("reports")
+  save_sealed(@folder, "reports/{@database.open_batch_number()}", text)
 }
 
 // Returns the report on that batch, or on the latest, or none if it hasn't been committed.
-pub fn read_report(folder: Path, wanted: Int?) -> Text? {
+pub fn read_report(folder: io.Folder, wanted: Int?) -> Text? {
   latest = read(folder).batches_committed
   number = wanted else latest
   if not 1 <= number <= latest { return none }
 
   // This needs no lock, since a committed batch's report never changes.
   damage = Fault.damaged("reports/{number}")
-  sealed = io.read("{folder}/reports/{number}") catch e {
-    if e.reason is :missing | :is_folder | :not_file | :not_folder | :invalid { fail damage }
+  sealed = folder.read("reports/{number}") catch e {
+    if e.reason is :missing | :is_folder | :not_file | :not_folder | :link { fail damage }
     fail e
   }
 
@@ -107,37 +116,32 @@ pub fn read_report(folder: Path, wanted: Int?) -> Text? {
   text
 }
 
-fn append(folder: Path, head: Head, entry: [u8]) {
-  log = io.open_to_write(log_path(folder, head.log), create: false)
+fn append(folder: io.Folder, head: Head, entry: [u8]) {
+  log = folder.open_to_write(log_name(head.log), create: false)
   log.resize(head.size)
   log.write_at(head.size, entry)
   log.sync()
   longer = Head { ..head, size: head.size + entry.size, checksum: crc.crc32c(head.checksum, entry) }
-  save_sealed("{folder}/head", bytes.encode(longer))
+  save_sealed(folder, "head", bytes.encode(longer))
 }
 
-fn start_other_log(folder: Path, head: Head, snapshot: [u8]) {
+fn start_other_log(folder: io.Folder, head: Head, snapshot: [u8]) {
   fresh = Head { log: 1 - head.log, size: snapshot.size, checksum: crc.crc32c(0, snapshot) }
-  io.save(log_path(folder, fresh.log), snapshot)
-  save_sealed("{folder}/head", bytes.encode(fresh))
+  folder.save(log_name(fresh.log), snapshot)
+  save_sealed(folder, "head", bytes.encode(fresh))
   remove_unused_log(folder, fresh)
 }
 
-fn remove_unused_log(folder: Path, head: Head) { io.remove(log_path(folder, 1 - head.log)) }
+fn remove_unused_log(folder: io.Folder, head: Head) { folder.remove(log_name(1 - head.log)) }
 
-fn lock(folder: Path) -> io.Lock {
-  io.lock("{folder}/") catch io.Error { reason: :missing, .. } { fail Fault.no_database }
-}
-
-fn read_head(folder: Path) -> Head {
+fn read_head(folder: io.Folder) -> Head {
   // The last command may have been killed before its new head was durable. Nobody may see that
   // head, or build on it, while a power cut could still take it back.
-  io.sync(folder)
+  folder.sync()
 
-  sealed = io.read("{folder}/head") catch io.Error { reason: :missing, .. } {
-    has_remains = io.exists(log_path(folder, 0))
-      or io.exists(log_path(folder, 1))
-      or io.exists("{folder}/reports")
+  sealed = folder.read("head") catch io.Error { reason: :missing, .. } {
+    has_remains =
+      folder.exists(log_name(0)) or folder.exists(log_name(1)) or folder.exists("reports")
     fail if has_remains { Fault.damaged("head") } else { Fault.no_database }
   }
 
@@ -146,31 +150,31 @@ fn read_head(folder: Path) -> Head {
 }
 
 // The caller has to hold the lock.
-fn load(folder: Path, head: Head) -> Database {
+fn load(folder: io.Folder, head: Head) -> Database {
   state = replay(head, read_log(folder, head))
   if later_report(folder, state) is some(file) { fail Fault.old_head(file) }
   state
 }
 
 // An interrupted commit can leave a report on the open batch, but never on the one after it.
-fn later_report(folder: Path, state: Database) -> Text? {
+fn later_report(folder: io.Folder, state: Database) -> Text? {
   number = state.open_batch_number() + 1
-  if io.exists("{folder}/reports/{number}") { "reports/{number}" } else { none }
+  if folder.exists("reports/{number}") { "reports/{number}" } else { none }
 }
 
 // Returns as much of the log as counts.
-fn read_log(folder: Path, head: Head) -> List<u8> {
+fn read_log(folder: io.Folder, head: Head) -> List<u8> {
   if head.size == 0 { return [] }
 
-  damage = Fault.damaged("log.{head.log}")
-  file = io.open(log_path(folder, head.log)) catch io.Error { reason: :missing, .. } { fail damage }
+  damage = Fault.damaged(log_name(head.log))
+  file = folder.open(log_name(head.log)) catch io.Error { reason: :missing, .. } { fail damage }
   file.read_exact(0, head.size) else fail damage
 }
 
 fn replay(head: Head, log: [u8]) -> Database {
   if head.size == 0 { return Database.new() }
 
-  damage = Fault.damaged("log.{head.log}")
+  damage = Fault.damaged(log_name(head.log))
   if crc.crc32c(0, log) != head.checksum { fail damage }
 
   var at = 0
@@ -182,11 +186,11 @@ fn replay(head: Head, log: [u8]) -> Database {
   state
 }
 
-fn log_path(folder: Path, log: LogNumber) -> Path { "{folder}/log.{log}" }
+fn log_name(log: LogNumber) -> Text { "log.{log}" }
 
 // A sealed file begins with the checksum of the rest, and is replaced whole.
-fn save_sealed(path: Path, contents: [u8]) {
-  io.save(path, concat([crc.crc32c(0, contents).le_bytes(), contents]))
+fn save_sealed(folder: io.Folder, name: Str, contents: [u8]) {
+  folder.save(name, concat([crc.crc32c(0, contents).le_bytes(), contents]))
 }
 
 fn unseal(sealed: [u8]) -> [u8]? {

@@ -1,4 +1,5 @@
 import bytes
+import file_details
 import io
 import system { FakeDisk }
 import ./database { Change, Database }
@@ -6,7 +7,7 @@ import ./samples { change }
 
 with Fs, Disk, FileInfo, FileControl = FakeDisk.new()
 
-fn save(take next: Change) { Store.open("db").save(next) }
+fn save(take next: Change) { Store.open(find("db")).save(next) }
 
 // Leaves a snapshot and two changes in log.1.
 fn fill() {
@@ -27,12 +28,12 @@ test "reads back what was saved, from a log that stays within twice the data's s
 
     expected.apply(next)
     save(next)
-    expect read("db") == expected
+    expect read(find("db")) == expected
 
-    log = read_head("db").log
+    log = read_head(find("db")).log
     logs_used.add(log)
     expect io.list_names("db") == ["head", "log.{log}"]
-    expect io.read(log_path("db", log)).size <= 2 * bytes.encode(expected).size
+    expect io.read("db/log.{log}").size <= 2 * bytes.encode(expected).size
   }
 
   expect logs_used.size == 2
@@ -40,35 +41,36 @@ test "reads back what was saved, from a log that stays within twice the data's s
 
 test "a withdrawal is saved in a snapshot, so that it's never replayed" {
   fill()
-  var expected = read("db")
+  var expected = read(find("db"))
   next = Change.withdrawn(Set.of(["ben"]))
   expected.apply(next)
   save(next)
-  expect read("db") == expected
-  expect read_log("db", read_head("db")) == bytes.encode(expected)
+  expect read(find("db")) == expected
+  expect read_log(find("db"), read_head(find("db"))) == bytes.encode(expected)
 }
 
 test "only `create` makes a database, and it never replaces one" {
-  expect read("db") fails Fault.no_database
+  expect find("db") fails Fault.no_database
   io.make_folders("db")
-  expect Store.open("db") fails Fault.no_database
+  expect read(find("db")) fails Fault.no_database
+  expect Store.open(find("db")) fails Fault.no_database
 
   fill()
-  before = read("db")
+  before = read(find("db"))
   create("db")
-  expect read("db") == before
+  expect read(find("db")) == before
 }
 
 test "what a crash left past the end of the log is ignored, and then written over" {
   fill()
-  var expected = read("db")
+  var expected = read(find("db"))
   io.save("db/log.1", io.read("db/log.1") + List.filled(500, u8(7)))
-  expect read("db") == expected
+  expect read(find("db")) == expected
 
   next = Change.submitted([change("cy", "", "c")])
   expected.apply(next)
   save(next)
-  expect read("db") == expected
+  expect read(find("db")) == expected
 }
 
 test "a file with a changed byte, or that's cut short or missing, is reported as damaged" {
@@ -80,12 +82,12 @@ test "a file with a changed byte, or that's cut short or missing, is reported as
     changed[at] ^= 1
     for contents in [changed[..], intact[..at]] {
       io.save("db/{name}", contents)
-      expect read("db") fails Fault.damaged(file) and file == name
+      expect read(find("db")) fails Fault.damaged(file) and file == name
     }
   }
 
   io.remove("db/{name}")
-  expect Store.open("db") fails Fault.damaged(file) and file == name
+  expect Store.open(find("db")) fails Fault.damaged(file) and file == name
 }
 
 test "`create` doesn't hide a lost head, whichever log is in use" {
@@ -102,7 +104,7 @@ test "whichever of a database's files is all that's left, `create` won't start a
   for _ in 0..3 {
     save(:submitted([change("ana", "", "a")]))
     names.extend(io.list_names("db"))
-    Store.open("db").save_report("ana was accepted")
+    Store.open(find("db")).save_report("ana was accepted")
     save(:committed([0]))
     names.extend(io.list_names("db"))
   }
@@ -119,28 +121,36 @@ test "whichever of a database's files is all that's left, `create` won't start a
 test "a damaged database is left as it is" {
   fill()
   io.rename("db/log.1", "db/log.0")
-  expect Store.open("db") fails Fault.damaged("log.1")
+  expect Store.open(find("db")) fails Fault.damaged("log.1")
   expect io.list_names("db") == ["head", "log.0"]
 }
 
 test "a report only counts once its batch is committed, and is then missed if it's lost" {
   create("db")
   save(:submitted([change("ana", "", "a")]))
-  Store.open("db").save_report("Batch 1: from a commit that crashed")
-  expect read_report("db", 1) is none and read_report("db", none) is none
+  Store.open(find("db")).save_report("Batch 1: from a commit that crashed")
+  expect read_report(find("db"), 1) is none and read_report(find("db"), none) is none
 
-  Store.open("db").save_report("Batch 1: from the next try")
+  Store.open(find("db")).save_report("Batch 1: from the next try")
   save(:committed([0]))
-  expect read_report("db", 1) == "Batch 1: from the next try"
+  expect read_report(find("db"), 1) == "Batch 1: from the next try"
 
   io.remove("db/reports/1")
-  expect read_report("db", 1) fails Fault.damaged("reports/1")
+  expect read_report(find("db"), 1) fails Fault.damaged("reports/1")
+}
+
+test "reading needs no permission to write" {
+  fill()
+  before = read(find("db"))
+  for name in io.list_names("db") { file_details.chmod("db/{name}", 0o444) }
+  file_details.chmod("db", 0o555)
+  expect read(find("db")) == before
 }
 
 test "a full disk leaves the database as it was" {
   fill()
-  before = read("db")
+  before = read(find("db"))
   Fs.free_bytes = 0
   expect save(:committed([0])) fails Fault.unconfirmed(io.Error { reason: :full, .. })
-  expect read("db") == before
+  expect read(find("db")) == before
 }
