@@ -19,3 +19,14 @@ for replace in 'mkdir db/reports/1' 'mkfifo db/reports/1' 'ln -s 1 db/reports/1'
   "$PROGRAM" report db > out 2> error || code=$?
   test "$code $(cat out error)" = "2 reorder: the database's file reports/1 is damaged or missing"
 done
+
+# A copy that's made of hard links goes its own way.
+"$PROGRAM" init data > /dev/null
+printf 'transaction ana\nwrite call/mara 06:00\nend\n' | "$PROGRAM" submit data > /dev/null
+"$PROGRAM" commit data > /dev/null
+cp -al data trial
+printf 'transaction ben\nwrite x 1\nend\n' | "$PROGRAM" submit data > /dev/null
+printf 'transaction cyrus\nwrite y 22\nend\n' | "$PROGRAM" submit trial > /dev/null
+for folder in data trial; do "$PROGRAM" commit $folder > /dev/null; done
+test "$("$PROGRAM" show data)" = "$(printf 'call/mara@1 06:00\nx@2 1')"
+test "$("$PROGRAM" show trial)" = "$(printf 'call/mara@1 06:00\ny@2 22')"
