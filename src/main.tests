@@ -1181,3 +1181,38 @@ test "`submit` can be started before the `init` that its script waits for" with 
     expect process.wait_for_exit(1m) == 0 and process.stdout() == "ana is in batch 1.\n"
   })
 }
+
+fn copy_by_hard_links(from: Path, to: Path) {
+  scenarios.main_host().run_function(() => {
+    io.make_folders("{to}/reports")
+    for name in io.list_names(from).filter(name => name != "reports") {
+      file_details.make_hard_link("{from}/{name}", "{to}/{name}")
+    }
+
+    for name in io.list_names("{from}/reports") {
+      file_details.make_hard_link("{from}/reports/{name}", "{to}/reports/{name}")
+    }
+  })
+}
+
+// The copy shares whatever the killed commit left, such as its report or a longer log.
+test "a hard-linked copy goes its own way, wherever the last commit was killed" with scenarios {
+  operation = each(1..=80)
+  with_open_cycle(() => {
+    (_, killed) = sim.pause_at_file_operation(
+      operation,
+      1s,
+      () => run_command("commit db"),
+      process => sim.kill(process),
+    )
+
+    if operation == 80 { expect killed is none }  // So no operation was left out.
+    copy_by_hard_links("db", "trial")
+    for (folder, other) in [("db", "trial"), ("trial", "db")] {
+      before = views.map(view => output_of(view.replace("db", other)))
+      _ = output_of("submit {folder}", "transaction {folder}\nwrite {folder} v\nend")
+      expect output_of("commit {folder}").contains(". {folder}\n")
+      expect views.map(view => output_of(view.replace("db", other))) == before
+    }
+  })
+}

@@ -1,6 +1,7 @@
 import bytes
 import file_details
 import io
+import random
 import system { FakeDisk }
 import ./database { Change, Database }
 import ./samples { change }
@@ -153,4 +154,44 @@ test "a full disk leaves the database as it was" {
   Fs.free_bytes = 0
   expect save(:committed([0])) fails Fault.unconfirmed(io.Error { reason: :full, .. })
   expect read(find("db")) == before
+}
+
+// These are all the files in a database that has no reports.
+fn contents_of(folder: Str) -> List<(Text, List<u8>)> {
+  io.list_names("./{folder}").map(name => (copy name, io.read("./{folder}/{name}")))
+}
+
+// Copies are made of copies, at any point, and the long record makes most changes fit in the log.
+test "among copies that are made of hard links, a change is only ever made to one" (seed: u32) {
+  create("db")
+  save(:submitted([change("ana", "", "long".repeat(50))]))
+  var rng = random.new(seed), folders: List<Text> = ["db"]
+  var expected: List<Database> = [read(find("db"))]
+  for step in 0..20 {
+    at = rng.below(folders.size)
+    if rng.chance(0.25) {
+      io.make_folders("./copy{step}")
+      for name in io.list_names("./{folders[at]}") {
+        file_details.make_hard_link("./{folders[at]}/{name}", "./copy{step}/{name}")
+      }
+
+      folders.push("copy{step}")
+      expected.push(copy expected[at])
+      continue
+    }
+
+    next: Change = match rng.below(4) {
+      0 if not expected[at].batch.is_empty() => :committed([0])
+      1 => :withdrawn(Set.of(["t{step - 1}"]))
+      else => :submitted([change("t{step}", "", "k".repeat(rng.between(1, 9)))])
+    }
+
+    before = folders.map(folder => contents_of(folder))
+    expected[at].apply(next)
+    Store.open(find("./{folders[at]}")).save(next)
+    for other, folder in folders {
+      expect other == at or contents_of(folder) == before[other]
+      expect read(find("./{folder}")) == expected[other]
+    }
+  }
 }
