@@ -129,6 +129,9 @@ A command keeps to the folder that it began on. If that's renamed meanwhile, or 
 repointed, the command finishes there, and whatever has taken the name is untouched. **Don't replace
 the files inside a folder while a command runs,** since it can't tell, and may overwrite or damage them.
 
+A copy that's made of hard links, as by `cp -al`, is a database of its own. Changing either one leaves
+the other as it was.
+
 Restore a backup whole, into an empty folder. If there's a report for the batch after the open one,
 the file `head` is out of date, and every command but `init` refuses the database as damaged. A report
 for the open batch itself is what an interrupted commit leaves, and does no harm. So a head that's at
@@ -200,7 +203,8 @@ before the restore can then pass though its records differ, so look them up afre
 - That a file which is changed, cut short, missing or swapped for another of the database's is
   reported. A report is known by its checksum and its title, so one on the same batch number from
   another copy of the database isn't noticed.
-- That a command finishes where it began, when its folder is replaced at each file operation.
+- That a command finishes where it began, when its folder is replaced at each file operation,
+  and that hard-linked copies never change each other.
 - That a head which is two or more commits old is refused, and that commits which overtake a reader
   aren't taken for one.
 - That commands which run at once act as if they took turns, as a withdrawal and a commit have to, and

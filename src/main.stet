@@ -1,6 +1,7 @@
 // The `reorder` command. Each subcommand returns its output, which is only printed once the
 // database has been saved and unlocked.
 import cli
+import file_details
 import io
 import system
 import ./database { NameTaken }
@@ -86,6 +87,7 @@ claim never uses files except [
   io.File.resize,
   io.File.sync,
   io.File.write_at,
+  file_details.metadata_in,
 ]
 
 // No folder is made, and no file is replaced, in the quick way that a power cut could undo.

@@ -11,6 +11,7 @@
 // reaches every file through that.
 import bytes { Bytes }
 import crc
+import file_details
 import io
 import ./database { Change, Database }
 
@@ -79,8 +80,9 @@ pub fn Store.save(take self, take change: Change) {
 
   // A log that would be over twice the size of what it describes is started again.
   snapshot = bytes.encode(after)
+  has_room = head.size > 0 and head.size + entry.size <= 2 * snapshot.size
   {
-    if is_quick_to_replay and head.size > 0 and head.size + entry.size <= 2 * snapshot.size {
+    if is_quick_to_replay and has_room and owns_log(folder, head) {
       append(folder, head, entry)
     } else {
       start_other_log(folder, head, snapshot)
@@ -114,6 +116,12 @@ pub fn read_report(folder: io.Folder, wanted: Int?) -> Text? {
   text = unseal(sealed)?.utf8() else fail damage
   if not text.starts_with("Batch {number}: ") { fail damage }
   text
+}
+
+// The log is the only file that's written in place. If it has another name, as after `cp -al`, it
+// may be another database's log too.
+fn owns_log(folder: io.Folder, head: Head) -> Bool {
+  file_details.metadata_in(folder, log_name(head.log))?.links == 1
 }
 
 fn append(folder: io.Folder, head: Head, entry: [u8]) {
