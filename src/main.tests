@@ -753,6 +753,52 @@ test "the higher standing has the last word" with scenarios {
   })
 }
 
+const two_knots = """
+  transaction ana priority 7
+  read weather@0
+  write sheet Ana's draft
+  end
+  transaction ben priority 5
+  write call/mara 07:00
+  write sheet Ben's draft
+  end
+  transaction di
+  write call/mara 09:00
+  write weather rain
+  end
+  transaction cy priority 9
+  write sheet Cy's draft
+  end
+  transaction ivy priority 5
+  read call/noor@0
+  write call/noor 06:00
+  end
+  transaction jo
+  write call/noor 08:15
+  end
+  """
+
+test "a wait that decides no record gives way, even beside a knot with no way out" with scenarios {
+  with_database(() => {
+    expect output_of("submit db", two_knots)
+      == "ana ben di cy ivy jo".words().map(name => "{name} is in batch 1.\n").join("")
+    expect output_of("commit db") == """
+      Batch 1: 6 accepted, 0 rejected. First-come validation would accept 6.
+
+      Order:
+        1. ana
+        2. di
+        3. ben
+        4. cy
+        5. ivy
+        6. jo
+
+      """
+    expect output_of("show db")
+      == "call/mara@1 07:00\ncall/noor@1 08:15\nsheet@1 Cy's draft\nweather@1 rain\n"
+  })
+}
+
 // Before standing gave the last word, a build committed ana (priority 5) and then di, who both
 // write call/mara. It left the same two in the open batch.
 const old_order: [(Str, [u8])] = embed "../test/old-order/"
