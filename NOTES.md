@@ -1,11 +1,7 @@
 # Notes
 
 ## Open questions about the spec
-- **Should a higher standing ever lose the last word?** The last word can clash with rules 1 and 10.
-  Say Ana (priority 5) reads and writes `call/mara`, and Di (priority 0) just writes it. Ana's read is
-  only true if she goes first, and rule 11 forbids rejecting either. So Ana goes first, Di's value
-  stands, and the report doesn't remark on it. The other way out would be to reject Di. The rules
-  below on knots, which say whose wait gives way, are our choice too.
+None.
 
 ## Rules that must always hold
 1. Everything that an accepted transaction read is still true at its place in the chosen order.
@@ -22,10 +18,13 @@
 9. Withdrawing changes no record, no count of rejections and no other transaction.
 10. At an accepted transaction's place in the order, each group that it scanned holds exactly the
     records that `list` printed with that stamp: none added, changed or gone.
-11. Who has the last word never changes who is accepted or rejected.
+11. Who has the last word never changes who is accepted or rejected. Reads and scans come first, and
+    nobody is rejected to give another the last word.
 12. After a commit, every record is just what running the accepted transactions in the printed order
     would leave.
 13. A command never changes or damages a database other than the one that it was run on.
+14. A knot leaves each record to a writer of the highest standing whenever its reads and scans allow
+    that for all of its records, whatever its size and whatever clashes the batch has elsewhere.
 
 ## Other rules that a user would notice
 - A batch stays open until someone runs `commit`. Committing an empty one does nothing.
@@ -47,6 +46,11 @@
   highest standing, and then the latest arrival, whose reads and scans nobody who's left overwrites.
   Those of different standing write each record in that order. This can give up a wait that might have
   been kept, but the knot's last turn goes to the highest who can have it.
+- If those rules leave a record to a lower standing than its highest accepted writer, that knot is
+  lined up from the back again. This time nobody gets a turn before one of the highest writers of each
+  record that it writes, unless it's one itself or there's one outside the knot. If that gets stuck, the
+  first order stands. Otherwise a knot of over 1,000 takes the new line. In a smaller one, each record's
+  last writer in the line gets its waits on that record, and the two rounds are then run afresh.
 - A script joins the batch whole or not at all. It's refused if a transaction has no `end`, reads a
   record twice, writes one twice or scans a group twice, or if two have the same name.
 - Sending a transaction again while its batch is open changes nothing, whatever the order of its

@@ -84,8 +84,10 @@ later in the order has the last word, and that isn't always the later to arrive.
 
 **Reads and scans come first.** If Ana had also read `call/mara`, or anything else that Di writes, she
 would have to go ahead of Di for that read to be true. Both are still accepted, and Di's 09:00 stands.
-The same can happen by way of other transactions. Those who would all wait for each other are a *knot*,
-and NOTES.md says whose wait gives way there. The report's order always shows who wrote last.
+The same can happen by way of other transactions. Those who would all wait for each other are a *knot*.
+If a knot has an order that keeps its reads and scans true and leaves each of its records to a writer of
+the highest standing, it gets such an order. NOTES.md says whose wait gives way. The report's order
+always shows who wrote last.
 
 ## Groups
 
@@ -194,9 +196,9 @@ before the restore can then pass though its records differ, so look them up afre
 **Only tested:**
 - That the search always finds a plan that passes, and that its order is the one in NOTES.md. It's
   compared with a slow model. If it ever found none, `commit` would panic and save nothing.
-- That the higher standing has the last word, except in a knot. There it can lose even where another
-  order would have let it win. The check on each commit doesn't look at this. Knots of over 1,000 have
-  tests of their own, but no model.
+- That the highest standing has the last word, except in a knot where no order gives it that on every
+  record. The check on each commit doesn't look at this. Small knots are compared with all of their
+  orders. Knots of over 1,000 have tests of their own, but no model.
 - That what's confirmed survives, including a withdrawal, and that nothing is half saved, when a kill,
   a power cut or a disk error is simulated at each file operation. All that's proved here is that
   making a folder or replacing a file never skips its sync.

@@ -7,7 +7,15 @@ import ./conflicts { Conflicts }
 
 // Returns the members in an order that keeps the waits which are granted. Each of the rest would
 // close a cycle with those.
-pub fn untangle(conflicts: Conflicts, standings: [i128], members: [Size]) -> List<Size> {
+//
+// With `keeps_last_words`, the members have to be in an order that keeps reads and scans true. The
+// last of them to write each record then gets its waits on that record before any other is granted.
+pub fn untangle(
+  conflicts: Conflicts,
+  standings: [i128],
+  members: [Size],
+  keeps_last_words: Bool = false,
+) -> List<Size> {
   ranking = members.sorted_by(member => (-standings[member], member))
   var readers = Map<Size, BitSet>(), writers = Map<Size, BitSet>()
   for rank, member in ranking {
@@ -30,12 +38,15 @@ pub fn untangle(conflicts: Conflicts, standings: [i128], members: [Size]) -> Lis
     granted.add(rank, waits)
   }
 
+  promised = if keeps_last_words { last_writers(conflicts, members) } else { Map<Size, Size>() }
   for round in Round.all {
+    if round is :promises and promised.is_empty() { continue }
     for rank, member in ranking {
       first_lower = ranking.partition_point(it => standings[it] >= standings[member])
       var lower = BitSet.new(), waits = BitSet.new()
       _ = lower.add_range(first_lower, ranking.size)
       for record in conflicts.backward.successors(member) {
+        if round is :promises and promised[record] != member { continue }
         var wanted = copy writers.get(record) else continue
         wanted.retain_all(lower)
         if round is :last_words and wanted.has_any(granted.behind[rank]) { continue }
@@ -52,9 +63,18 @@ pub fn untangle(conflicts: Conflicts, standings: [i128], members: [Size]) -> Lis
   ranks.sorted_by(rank => -granted.behind[rank].count()).map(rank => ranking[rank])
 }
 
-// At first a member gets all of its waits on a record or none. Otherwise one that can't have the
-// last word anyway could pull the next highest ahead, and leave the last word to the lowest.
-type Round = last_words | leftovers
+// After any promises, a member gets all of its waits on a record or none. Otherwise one that can't
+// have the last word anyway could pull the next highest ahead, and leave it to the lowest.
+type Round = promises | last_words | leftovers
+
+fn last_writers(conflicts: Conflicts, line: [Size]) -> Map<Size, Size> {
+  var last = Map<Size, Size>()
+  for member in line {
+    for record in conflicts.backward.successors(member) { last[record] = member }
+  }
+
+  last
+}
 
 // Members are known here by their rank. `behind` has, for each one, itself and all who wait for it,
 // whether directly or through others.

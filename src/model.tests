@@ -104,15 +104,78 @@ pub fn Model.outcome(self) -> Outcome {
 }
 
 // Takes the accepted requests in order of arrival, and returns their positions in the order that
-// they run. It lists every wait, and knows nothing of knots.
+// they run. It lists every wait.
 pub fn final_order(accepted: [Request], standings: [i128]) -> List<Size> {
   everyone = List<Size>.filled_by(accepted.size, at => at)
-  var waits_for = accepted.map(writer => everyone.filter(at => spoils(writer, accepted[at])))
+  readers = accepted.map(writer => everyone.filter(at => spoils(writer, accepted[at])))
+  all_waits = everyone.map(at => {
+    readers[at]
+      + accepted[at].writes.keys().flat_map(key => lower_writers(accepted, standings, at, key))
+  })
+
+  usual = order_by_rounds(accepted, standings, readers)
+  var granted = copy readers
+  for usurper in usual {
+    has_usurped = accepted[usurper].writes.any((key, _) => {
+      writers = usual.filter(at => accepted[at].writes.has(key))
+      writers.last() == usurper and writers.any(at => standings[at] > standings[usurper])
+    })
+
+    if not has_usurped { continue }
+    knot = everyone.filter(at => {
+      is_held_up_by(all_waits, at, usurper) and is_held_up_by(all_waits, usurper, at)
+    })
+
+    line = fair_line(accepted, standings, knot) else continue
+    for member in line {
+      for key, _ in accepted[member].writes {
+        if line.last_where(at => accepted[at].writes.has(key)) != member { continue }
+        granted[member].extend(lower_writers(accepted, standings, member, key))
+      }
+    }
+  }
+
+  order_by_rounds(accepted, standings, granted)
+}
+
+fn lower_writers(accepted: [Request], standings: [i128], higher: Size, key: Str) -> List<Size> {
+  List<Size>
+    .filled_by(accepted.size, at => at)
+    .filter(at => standings[at] < standings[higher] and accepted[at].writes.has(key))
+}
+
+// Keeps putting someone last, and returns none if it gets stuck.
+fn fair_line(accepted: [Request], standings: [i128], take left: List<Size>) -> List<Size>? {
+  everyone = List<Size>.filled_by(accepted.size, at => at)
+  var line = List<Size>()
+  while not left.is_empty() {
+    able = left.filter(member => {
+      not left.any(at => spoils(accepted[at], accepted[member]))
+        and accepted[member].writes.all((key, _) => {
+          writers = everyone.filter(at => accepted[at].writes.has(key))
+          highest = writers.filter(at => writers.all(other => standings[other] <= standings[at]))
+          highest.any(at => at == member or not left.has(at))
+        })
+    })
+
+    last = try able.max_by(at => (standings[at], at))
+    left.retain(at => at != last)
+    line.insert(0, last)
+  }
+
+  line
+}
+
+fn order_by_rounds(
+  accepted: [Request],
+  standings: [i128],
+  take waits_for: List<List<Size>>,
+) -> List<Size> {
+  everyone = List<Size>.filled_by(accepted.size, at => at)
   for is_first_round in [true, false] {
     for higher in everyone.sorted_by(at => -standings[at]) {
       for key, _ in accepted[higher].writes {
-        lower =
-          everyone.filter(at => standings[at] < standings[higher] and accepted[at].writes.has(key))
+        lower = lower_writers(accepted, standings, higher, key)
         possible = lower.filter(at => not is_held_up_by(waits_for, at, higher))
         if is_first_round and possible != lower { continue }
         waits_for[higher].extend(possible)

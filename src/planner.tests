@@ -181,6 +181,20 @@ test "matches the model on random batches" (seed: u32) {
   expect choose(records, batch).order == model_plan(batch)
 }
 
+// Many writers and few readers make knots that have to be settled again.
+test "matches the model on random batches that are mostly knots" (seed: u32) {
+  var rng = random.new(seed), batch = List<Transaction>()
+  key_count = rng.between(4, 20)
+  for _ in 0..rng.between(4, 16) {
+    var transaction = Transaction { name: "", priority: rng.below(6) }
+    if rng.chance(0.4) { transaction.reads["k{rng.below(key_count)}"] = 0 }
+    for _ in 0..2 { transaction.writes["k{rng.below(key_count)}"] = :delete }
+    batch.push(transaction)
+  }
+
+  expect choose(Map(), batch).order == model_plan(batch)
+}
+
 // These are too large for the model, so the check is the judge. With about one link for each
 // transaction, cycles are long and cross each other.
 test "finds a plan that passes the check for a large, sparse batch" (seed: u32) {
