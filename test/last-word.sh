@@ -38,3 +38,13 @@ try_batch many-knots '
   p = -(i % 1000)
   t("read k" (i % 1000 == 999 ? "" : i + 1) "@0\nwrite k" i " v\nwrite knot" int(i / 1000) " v")'
 seq 0 99999 | cmp - order
+
+# All but the last are one knot, where each call only goes to its highest writer if the other goes
+# ahead of a lower standing on `sheet`.
+try_batch fair-knot '
+  g = int(i / 3)
+  if (i == n - 1) { p = 9; t("write sheet right") }
+  else if (i % 3 == 0) { p = 5; t("read weather" g "@0\nwrite call" g " right") }
+  else if (i % 3 == 1) { p = 3; t("write call" g " wrong\nwrite sheet wrong") }
+  else { p = 0; t("write weather" g " right\nwrite sheet wrong") }'
+test "$("$PROGRAM" show fair-knot | grep -c ' right$')" -eq 66667
