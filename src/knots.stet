@@ -28,7 +28,7 @@ pub fn untangle(
     }
   }
 
-  var granted = Granted { behind: List.filled_by(ranking.size, rank => BitSet.of([rank])) }
+  var granted = Granted.new(ranking.size)
   for rank, member in ranking {
     var waits = BitSet.new()
     for record in conflicts.backward.successors(member) {
@@ -77,12 +77,23 @@ fn last_writers(conflicts: Conflicts, line: [Size]) -> Map<Size, Size> {
 }
 
 // Members are known here by their rank. `behind` has, for each one, itself and all who wait for it,
-// whether directly or through others.
-type Granted { behind: List<BitSet> }
+// whether directly or through others. `ahead` has itself and all whom it waits for.
+type Granted { behind: List<BitSet>, ahead: List<BitSet> }
 
-fn Granted.add(edit self, waiter: Size, ahead: BitSet) {
-  followers = copy @behind[waiter]
-  for edit behind in @behind {
-    if behind.has_any(ahead) { behind.add_all(followers) }
+fn Granted.new(size: Size) -> Granted {
+  alone = List.filled_by(size, rank => BitSet.of([rank]))
+  Granted { behind: alone, ahead: alone }
+}
+
+fn Granted.add(edit self, waiter: Size, awaited: BitSet) {
+  var leaders = copy @ahead[waiter]
+  for rank in awaited.iter() {
+    if not leaders.has(rank) { leaders.add_all(@ahead[rank]) }
   }
+
+  leaders.remove_all(@ahead[waiter])
+  if leaders.is_empty() { return }
+  followers = copy @behind[waiter]
+  for rank in leaders.iter() { @behind[rank].add_all(followers) }
+  for rank in followers.iter() { @ahead[rank].add_all(leaders) }
 }
