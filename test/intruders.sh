@@ -1,0 +1,24 @@
+#!/bin/sh
+# Commits 100,000 transactions that have no cycle among them, and a few intruders whose cycles run
+# through all of them. Only the intruders are rejected, and that mustn't take quadratic time.
+set -eu
+
+# $1 names the shape, $2 is awk that prints transaction i of n, and $3 prints intruder i of $4.
+try_batch() {
+  awk -v n=100000 -v intruders="$4" '
+    function t(name, p, steps) { print "transaction " name " priority " p "\n" steps "\nend" }
+    function any(limit) { return int(rand() * limit) }
+    function layer(k) { return "read s" k "@0\nwrite s" (k + 1) " v\nwrite sheet v" }
+    BEGIN {
+      srand(1)
+      for (i = 0; i < n; i++) { '"$2"' }
+      for (i = 0; i < intruders; i++) { '"$3"' }
+    }' > script
+  "$PROGRAM" init "$1" > /dev/null
+  "$PROGRAM" submit "$1" script > /dev/null
+  timeout 20 "$PROGRAM" commit "$1" > out || { echo "$1: the commit never finished"; exit 1; }
+  head -n 1 out | grep -qF "Batch 1: 100000 accepted, $4 rejected." || { head -n 1 out; exit 1; }
+  test "$(grep -c '^  x[0-9]* would close a cycle' out)" -eq "$4"
+}
+
+try_batch one 't("t" i, i * 7 % 1000, layer(i % 3))' 't("x", -1, "read sheet@0\nwrite s0 v")' 1
