@@ -22,3 +22,25 @@ try_batch() {
 }
 
 try_batch one 't("t" i, i * 7 % 1000, layer(i % 3))' 't("x", -1, "read sheet@0\nwrite s0 v")' 1
+
+try_batch hundred 't("t" i, i * 7 % 1000, layer(i % 3))' \
+  't("x" i, -1, "read sheet@0\nwrite s0 v")' 100
+
+# From here on the intruders are tried in among the rest, and not after them.
+try_batch drawn 't("t" i, any(1000), layer(any(3)))' \
+  't("x" i, any(990), "read sheet@0\nwrite s0 v")' 100
+
+# No two are alike, and each cycle is over fifty long.
+try_batch deep 't("t" i, any(1000), layer(any(50)) "\nread own" i "@0\nwrite own" i " v")' \
+  't("x" i, any(900), "read s50@0\nwrite s0 v")' 100
+
+try_batch scans '
+  k = any(3)
+  t("t" i, any(1000), "scan g" k "/@0:0\nwrite g" (k + 1) "/" i " v")' \
+  't("x" i, any(990), "scan g3/@0:0\nwrite g0/x v")' 100
+
+# Any transaction that reads a lower record than it writes.
+try_batch any-pair '
+  k = any(20)
+  t("t" i, any(1000), "read s" k "@0\nwrite s" (k + 1 + any(20 - k)) " v")' \
+  't("x" i, any(900), "read s20@0\nwrite s" any(10) " v")' 100
