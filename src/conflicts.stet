@@ -7,7 +7,7 @@
 //
 // A scanned group gets a node of the same kind, between its scanners and all who write in it. So
 // as far as cycles go, it's one more record.
-import graph { Graph }
+import graph { Components, Graph }
 import ./survey { Survey }
 import ./transactions { Transaction }
 
@@ -50,6 +50,17 @@ pub fn Conflicts.of(scanned: Survey, batch: [Transaction], members: [Size]) -> C
   first_group = batch.size + record_nodes.size
   forward = graph_of(first_group + group_nodes.size, edges)
   Conflicts { transaction_count: batch.size, first_group, backward: forward.reversed(), forward }
+}
+
+// An edge between two strongly connected components is on no cycle, so it's left out. That's why a
+// batch with no cycles takes linear time.
+pub fn Conflicts.within(self, components: Components) -> Conflicts {
+  labels = components.labels
+  Conflicts {
+    ..self,
+    forward: @forward.filter_edges((from, edge) => labels[from] == labels[edge.target]),
+    backward: @backward.filter_edges((from, edge) => labels[from] == labels[edge.target]),
+  }
 }
 
 pub fn graph_of(node_count: Size, edges: [(Int, Int)]) -> Graph {

@@ -1,36 +1,75 @@
 // Admits transactions one at a time, unless one would close a cycle with those admitted so far.
 import graph { Graph }
 import ./conflicts { Conflicts }
+import ./lookahead
+
+// Tries the candidates in order, and returns the cycle that each one who's rejected would close,
+// starting with itself.
+//
+// One transaction can put a whole batch on its cycles, and make every search a long one. Looking
+// ahead takes linear time, and clears everyone up to their component's next rejection. That's no
+// use where rejections are frequent, so it waits until the searches since the last one have cost as
+// much.
+pub fn admit_in_order(conflicts: Conflicts, ranking: [Size]) -> List<List<Size>> {
+  components = conflicts.forward.strongly_connected_components()
+  tangles = conflicts.within(components)
+
+  // A step of a search takes about as long as looking ahead over two nodes or edges.
+  lookahead_cost = (tangles.forward.node_count + tangles.forward.targets.size) / 2
+  var admissions = Admissions.new(tangles), rings = List<List<Size>>()
+  var is_safe = List.filled(conflicts.transaction_count, false)
+  var wasted_steps = List.filled(components.count, 0)
+  for candidate in ranking {
+    edit wasted = wasted_steps[components.labels[candidate]]
+    if is_safe[candidate] {
+      admissions.admit(candidate)
+    } else if admissions.find_cycle(candidate) is some(ring) {
+      rings.push(ring)
+      wasted = 0
+    } else {
+      admissions.admit(candidate)
+      wasted += admissions.steps
+      if wasted <= lookahead_cost { continue }
+      is_safe = lookahead.find_safe(tangles, ranking, rings.map(ring => ring[0]))
+      wasted = 0
+    }
+  }
+
+  rings
+}
 
 // It searches from both ends, an edge from each in turn, and stops once either runs out. So a long
 // chain or a busy record on just one side costs little.
-pub type Admissions { transaction_count: Size, ahead: Search, behind: Search }
+type Admissions {
+  transaction_count: Size,
+  ahead: Search,
+  behind: Search,
+  steps: Int = 0,  // that the latest search took
+}
 
-pub fn Admissions.new(conflicts: Conflicts) -> Admissions {
-  components = conflicts.forward.strongly_connected_components().labels
+fn Admissions.new(conflicts: Conflicts) -> Admissions {
   Admissions {
     transaction_count: conflicts.transaction_count,
-    ahead: Search.new(conflicts.forward, conflicts.transaction_count, components),
-    behind: Search.new(conflicts.backward, conflicts.transaction_count, components),
+    ahead: Search.new(conflicts.forward, conflicts.transaction_count),
+    behind: Search.new(conflicts.backward, conflicts.transaction_count),
   }
 }
 
-// Returns the cycle that the candidate would close, starting with itself, or else admits it. Each
-// transaction may be tried once.
-pub fn Admissions.admit_or_find_cycle(edit self, candidate: Size) -> List<Size>? {
-  if @find_cycle(candidate) is some(ring) { return ring }
-
+fn Admissions.admit(edit self, candidate: Size) {
   for record in @ahead.edges[candidate] { @behind.edges[record].push(candidate) }
   for record in @behind.edges[candidate] { @ahead.edges[record].push(candidate) }
-  none
 }
 
+// Each transaction may be tried once.
+//
 // Both searches start at the candidate's records without looking for each other there, since a
 // record that it reads and writes is only part of a cycle if someone else is too.
 fn Admissions.find_cycle(edit self, candidate: Size) -> List<Size>? {
   @ahead.start(candidate)
   @behind.start(candidate)
+  @steps = 0
   loop {
+    @steps += 2
     (from, successor) = try @ahead.next_edge()
     if @behind.has_reached(successor) { return @ring_through(from, successor) }
     @ahead.reach(successor, from)
@@ -62,14 +101,10 @@ type Search {
 
 data Visit { origin: Size, from: Size }
 
-// An edge between two strongly connected components is on no cycle, so it's left out. That's why a
-// batch with no cycles takes linear time.
-fn Search.new(graph: Graph, transaction_count: Size, components: [u32]) -> Search {
+fn Search.new(graph: Graph, transaction_count: Size) -> Search {
   var edges = List.filled(graph.node_count, List<Size>())
   for transaction in 0..transaction_count {
-    for record in graph.successors(transaction) {
-      if components[record] == components[transaction] { edges[transaction].push(record) }
-    }
+    for record in graph.successors(transaction) { edges[transaction].push(record) }
   }
 
   Search { edges, visits: List<Visit?>.filled(graph.node_count, none) }

@@ -1,6 +1,6 @@
 // Decides which of a batch's transactions are accepted, and in what order.
 import ./conflicts { Conflicts }
-import ./cycles { Admissions }
+import ./cycles
 import ./ordering
 import ./rules { Plan, Verdict }
 import ./survey { Survey }
@@ -32,9 +32,9 @@ fn propose(records: Records, batch: [Transaction]) -> Plan {
   conflicts = Conflicts.of(scanned, batch, candidates)
   standings = batch.map(transaction => transaction.standing())
   candidates.sort_by(index => -standings[index])  // A tie stays in order of arrival.
-  var admissions = Admissions.new(conflicts)
-  for index in candidates {
-    if admissions.admit_or_find_cycle(index) is some(ring) { verdicts[index] = :cycle(ring) }
+  for ring in take cycles.admit_in_order(conflicts, candidates) {
+    loser = ring[0]
+    verdicts[loser] = :cycle(ring)
   }
 
   order = ordering.arrange(conflicts, standings, verdicts.map(verdict => verdict is none))

@@ -44,3 +44,10 @@ try_batch any-pair '
   k = any(20)
   t("t" i, any(1000), "read s" k "@0\nwrite s" (k + 1 + any(20 - k)) " v")' \
   't("x" i, any(900), "read s20@0\nwrite s" any(10) " v")' 100
+
+# Rivals for another record are rejected all the way through, and mustn't hold up the rest.
+try_batch rivals '
+  if (i == 0) t("winner", 1000, "read k@0\nwrite k v")
+  else t("t" i, any(1000), layer(any(3)))' '
+  if (i == 0) t("x", -1, "read sheet@0\nwrite s0 v")
+  else t("x" i, any(1000), "read k@0\nwrite k v")' 30000
