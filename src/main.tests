@@ -799,6 +799,66 @@ test "a wait that decides no record gives way, even beside a knot with no way ou
   })
 }
 
+const noa = "\u{200f}נועה \u{200e}07:30\u{200f}"
+const diner = "مطعم \u{61c}14:00"
+
+const pasted_drafts = """
+  transaction eli priority 1
+  delete scene/14
+  write sheet Eli's draft
+  end
+  transaction flo priority 2
+  write sheet Flo's draft
+  write cast/noa {noa}
+  end
+  transaction gus priority 2
+  scan booking/diner/@0:0
+  write sheet Gus's draft
+  end
+  transaction hal
+  write booking/diner/14/scene-14 {diner}
+  write scene/14 14:00 in the diner
+  end
+  """
+
+test "pasted Hebrew and Arabic keep their marks of direction, but only in values" with scenarios {
+  with_database(() => {
+    _ = output_of("submit db", two_knots)
+    _ = output_of("commit db")
+    for steps in [
+      "write note/1 \u{200f}שלום\nwrite call/mara\u{200f} 10:00",
+      "write note/1 07:00\u{200e}\nwrite note/2 \u{202e}00:70",
+    ] {
+      expect run_command("submit db", input: "transaction kit\n{steps}\nend\n")
+        == failure(1, "line 3: the line has a control character")
+    }
+
+    expect output_of("submit db", pasted_drafts)
+      == "eli flo gus hal".words().map(name => "{name} is in batch 2.\n").join("")
+    expect output_of("commit db") == """
+      Batch 2: 4 accepted, 0 rejected. First-come validation would accept 4.
+
+      Order:
+        1. gus
+        2. hal
+        3. eli
+        4. flo
+
+      """
+    expect output_of("show db") == """
+      booking/diner/14/scene-14@2 {diner}
+      call/mara@1 07:00
+      call/noor@1 08:15
+      cast/noa@2 {noa}
+      sheet@2 Flo's draft
+      weather@1 rain
+
+      """
+    expect output_of("list db cast/ booking/")
+      == "cast/@2:1\n  cast/noa@2 {noa}\nbooking/@2:1\n  booking/diner/14/scene-14@2 {diner}\n"
+  })
+}
+
 // Before standing gave the last word, a build committed ana (priority 5) and then di, who both
 // write call/mara. It left the same two in the open batch.
 const old_order: [(Str, [u8])] = embed "../test/old-order/"
