@@ -139,3 +139,55 @@ test "a damaged script is read or refused, and never panics" (position: u16, new
   if new_byte is some(byte) { script[index] = byte } else { script.truncate(index) }
   _ = parse(script) catch Mistake(_) { return }
 }
+
+// Line breaks are left out, since they have a refusal of their own.
+fn unprintable_characters() -> List<Char> {
+  List
+    .filled_by(0x110000, code => u32(code))
+    .filter_map(code => Char.of(code))
+    .filter(c => c.is_unsafe_to_print() and c is not '\t' | '\n' and not is_other_line_ending(c))
+}
+
+test "the three marks of direction are kept in a value, and all else that's unprintable is refused" {
+  for character in unprintable_characters() {
+    is_mark = Int(character) is 0x200e | 0x200f | 0x61c
+    for shape in ["_", "_a", "a_", "a_b", "a _ b", "_\t_"] {
+      value = shape.replace("_", "{character}")
+      script = "transaction a\n write\tk  {value} \nend"
+      if is_mark {
+        expect parse(script)[0].writes["k"] == :set(value)
+      } else {
+        expect_mistake(script, 2, :unprintable)
+      }
+    }
+
+    for step in [
+      "write _k v",
+      "write k_ v",
+      "write _ v",
+      "write k_",
+      "_write k v",
+      "write_ k v",
+      "_ write k v",
+      "write k v\u{200f}\u{202e}_",
+      "delete k_",
+      "delete k _",
+      "read k_@0",
+      "read k@0_",
+      "read k@0 _",
+      "scan g_/@0:0",
+      "scan g/@0:0 _",
+      "end_",
+      "end _",
+      "_",
+    ] {
+      expect_mistake("transaction a\n{step.replace("_", "{character}")}\nend", 2, :unprintable)
+    }
+
+    for heading in ["transaction a_", "transaction _", "transaction a priority _1", "write k _"] {
+      expect_mistake(heading.replace("_", "{character}"), 1, :unprintable)
+    }
+
+    expect not is_key("k{character}") and not is_group("g{character}/")
+  }
+}
