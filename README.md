@@ -69,6 +69,10 @@ the character's code. The exact key of a record that exists when the script is s
 through, so that the record can still be read, written and deleted. A scanned group, like a name, can
 never have one.
 
+A value may have the marks of direction U+200E, U+200F and U+061C anywhere, as pasted Hebrew or Arabic
+does, and `show` and `list` print them unchanged. They're refused in names, keys and groups, and the
+other characters that change the direction of text, such as U+202E, are refused in values too.
+
 A transaction's *standing* is its priority plus the times that its name has been rejected since it
 was last accepted. Transactions are admitted from the highest standing down, with ties in order of
 arrival, and one that would close a cycle with those already admitted is rejected. To try again, read

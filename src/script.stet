@@ -88,7 +88,9 @@ fn Parser.read_line(edit self, bytes: [u8]) {
   line = (bytes.utf8() else fail Problem.not_utf8).trim()
   if line.chars.any(c => is_other_line_ending(c)) { fail Problem.bad_line_ending }
   if line.is_empty() or line.starts_with("#") { return }
-  if line.chars.any(c => c != '\t' and c.is_unsafe_to_print()) { fail Problem.unprintable }
+  if line.chars.any(c => is_unprintable(c)) and (@open is none or not is_printable_write(line)) {
+    fail Problem.unprintable
+  }
 
   if line == "end" and @open.take() is some(transaction) {
     @finished.push(transaction)
@@ -108,6 +110,18 @@ fn Parser.read_line(edit self, bytes: [u8]) {
     @open = transaction
     @opened_on_line = @line_number
   }
+}
+
+fn is_unprintable(c: Char) -> Bool { c != '\t' and c.is_unsafe_to_print() }
+
+// A value may have the marks that pasted Hebrew or Arabic needs. Each acts like an invisible
+// letter, and doesn't override the direction of what follows.
+fn is_printable_write(line: Str) -> Bool {
+  (verb, operands) = cut_word(line)
+  (key, value) = cut_word(operands)
+  verb == "write"
+    and not key.chars.any(c => is_unprintable(c))
+    and value.chars.all(c => c is '\u{200e}' | '\u{200f}' | '\u{61c}' or not is_unprintable(c))
 }
 
 // An editor may show what follows one of these as a new line, so a comment mustn't swallow it.
