@@ -224,24 +224,33 @@ before the restore can then pass though its records differ, so look them up afre
 
 ## Size
 
-Each command reads the whole database into memory, which takes about 2 seconds and 900 MB for two
-million records. Planning is close to linear for a batch with no cycles: a million transactions commit
-in 7 seconds. It can be quadratic where cycles tie most of a batch together, and other commands wait
-for a commit. Tangled batches took 0.3 seconds for 10,000 transactions, and 52 seconds for 100,000.
-Two transactions of 40,000 records each, in the cycles of 40,000 others, took 17 seconds.
+These timings are from one ordinary machine. Each command reads the whole database into memory, which
+takes up to 2 seconds and 900 MB for two million short records. Other commands wait for a commit.
+
+Planning is close to linear for a batch with no cycles: a million transactions commit in 2 to 4
+seconds, unless they're in knots (see below). Each rejection for a cycle adds at worst a few passes over
+the batch. 100,000 transactions commit in half a second with one such rejection, in 1 to 3 seconds with
+a hundred (test/intruders.sh), and in 7 with a thousand.
+
+So it can be quadratic where cycles reject much of a batch. Batches that were tangled throughout took
+0.3 seconds for 10,000 transactions, and about 50 for 100,000. One transaction is enough for that, if it
+outranks the rest and tens of thousands lose to it. Two transactions of 40,000 records each, in the
+cycles of 40,000 others, took up to 46 seconds.
 
 In planning, a scanned group counts as one record, however many it holds. With a million records, each
 of these commits in under 2 seconds (test/scans.sh): 100,000 transactions scan a group of 100,000
 records while 100,000 others write in it; 100,000 each scan that group and add to it; and 100,000 each
-scan and write in a small group of their own.
+scan and write in a small group of their own. But a write counts once for each scanned group that holds
+it, so 2,000 who each scan and write one level deeper than the last took 11 seconds.
 
 100,000 transactions with a thousand priorities that all write one record commit in under a second,
 even where reads go against their standings. A hundred knots of 1,000 each, which are the largest that
-get the careful rule in NOTES.md, take under 2 seconds (test/last-word.sh).
+get the careful rule in NOTES.md, take under 3 seconds, and a thousand of them ten times as long. One
+knot of 100,000 takes about a second (test/last-word.sh).
 
 A report can be quadratic too, since every rejection's cycle is printed whole. With 5,000 transactions
-that each lose to a chain of 5,000 others, it's 1.5 GB, and takes 10 seconds and 3 GB of memory. A
+that each lose to a chain of 5,000 others, it's 1.5 GB, and takes up to 10 seconds and 3 GB of memory. A
 batch whose report doesn't fit in memory can't be committed until enough is withdrawn from it. Stop
 any `commit` that's still trying, since `withdraw` waits its turn. A withdrawal writes the whole
-database out again, so it's a little slower than a small `submit`: 0.4 seconds against 0.3, for a batch
+database out again, so it's a little slower than a small `submit`: 0.6 seconds against 0.5, for a batch
 of a million.
