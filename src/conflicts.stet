@@ -5,8 +5,9 @@
 // to its writers. One who reads and writes a record then leads back to itself, which is no
 // conflict.
 //
-// A scanned group gets a node of the same kind, between its scanners and all who write in it. So
-// as far as cycles go, it's one more record.
+// A scanned group gets a node of the same kind, between its scanners and all who write in it. An
+// *item* is a node of either kind. Its readers include a group's scanners, and its writers include
+// all who write in a group.
 import graph { Components, Graph }
 import ./survey { Survey }
 import ./transactions { Transaction }
@@ -15,7 +16,7 @@ import ./transactions { Transaction }
 pub data Conflicts { transaction_count: Size, first_group: Size, forward: Graph, backward: Graph }
 
 // Only the `members` of the batch get edges.
-pub fn Conflicts.of(scanned: Survey, batch: [Transaction], members: [Size]) -> Conflicts {
+pub fn Conflicts.of(survey: Survey, batch: [Transaction], members: [Size]) -> Conflicts {
   var record_nodes = Map<Text, Int>(), edges = List<(Int, Int)>()
   for writer in members {
     for key, _ in batch[writer].writes {
@@ -33,7 +34,7 @@ pub fn Conflicts.of(scanned: Survey, batch: [Transaction], members: [Size]) -> C
   // These are kept apart from the records, since a record's key may be a group's name.
   var group_nodes = Map<Text, Int>()
   for writer in members {
-    for group, _ in scanned.written_by(writer) {
+    for group, _ in survey.written_by(writer) {
       unused_node = batch.size + record_nodes.size + group_nodes.size
       edges.push((group_nodes.get_or_insert(group, unused_node), writer))
     }
@@ -51,6 +52,8 @@ pub fn Conflicts.of(scanned: Survey, batch: [Transaction], members: [Size]) -> C
   forward = graph_of(first_group + group_nodes.size, edges)
   Conflicts { transaction_count: batch.size, first_group, backward: forward.reversed(), forward }
 }
+
+pub fn Conflicts.is_record(self, item: Size) -> Bool { item < @first_group }
 
 // An edge between two strongly connected components is on no cycle, so it's left out. That's why a
 // batch with no cycles takes linear time.

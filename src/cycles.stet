@@ -39,7 +39,7 @@ pub fn admit_in_order(conflicts: Conflicts, ranking: [Size]) -> List<List<Size>>
 }
 
 // It searches from both ends, an edge from each in turn, and stops once either runs out. So a long
-// chain or a busy record on just one side costs little.
+// chain or a busy item on just one side costs little.
 type Admissions {
   transaction_count: Size,
   ahead: Search,
@@ -56,14 +56,14 @@ fn Admissions.new(conflicts: Conflicts) -> Admissions {
 }
 
 fn Admissions.admit(edit self, candidate: Size) {
-  for record in @ahead.edges[candidate] { @behind.edges[record].push(candidate) }
-  for record in @behind.edges[candidate] { @ahead.edges[record].push(candidate) }
+  for item in @ahead.edges[candidate] { @behind.edges[item].push(candidate) }
+  for item in @behind.edges[candidate] { @ahead.edges[item].push(candidate) }
 }
 
 // Each transaction may be tried once.
 //
-// Both searches start at the candidate's records without looking for each other there, since a
-// record that it reads and writes is only part of a cycle if someone else is too.
+// Both searches start at the candidate's items without looking for each other there, since an
+// item that it reads and writes is only part of a cycle if someone else is too.
 fn Admissions.find_cycle(edit self, candidate: Size) -> List<Size>? {
   @ahead.start(candidate)
   @behind.start(candidate)
@@ -89,7 +89,7 @@ fn Admissions.ring_through(self, from: Size, to: Size) -> List<Size> {
   ring
 }
 
-// A breadth-first search in one direction. A record only has edges to admitted transactions.
+// A breadth-first search in one direction. An item only has edges to admitted transactions.
 // `visits` is never cleared, so a visit only counts if it has the current origin.
 type Search {
   edges: List<List<Size>>,
@@ -104,7 +104,7 @@ data Visit { origin: Size, from: Size }
 fn Search.new(graph: Graph, transaction_count: Size) -> Search {
   var edges = List.filled(graph.node_count, List<Size>())
   for transaction in 0..transaction_count {
-    for record in graph.successors(transaction) { edges[transaction].push(record) }
+    for item in graph.successors(transaction) { edges[transaction].push(item) }
   }
 
   Search { edges, visits: List<Visit?>.filled(graph.node_count, none) }

@@ -19,20 +19,20 @@ pub fn untangle(
   ranking = members.sorted_by(member => (-standings[member], member))
   var readers = Map<Size, BitSet>(), writers = Map<Size, BitSet>()
   for rank, member in ranking {
-    for record in conflicts.forward.successors(member) {
-      readers.get_or_insert(record, BitSet.new()).add(rank)
+    for item in conflicts.forward.successors(member) {
+      readers.get_or_insert(item, BitSet.new()).add(rank)
     }
 
-    for record in conflicts.backward.successors(member) {
-      if record < conflicts.first_group { writers.get_or_insert(record, BitSet.new()).add(rank) }
+    for item in conflicts.backward.successors(member) {
+      if conflicts.is_record(item) { writers.get_or_insert(item, BitSet.new()).add(rank) }
     }
   }
 
   var granted = Granted.new(ranking.size)
   for rank, member in ranking {
     var waits = BitSet.new()
-    for record in conflicts.backward.successors(member) {
-      if readers.get(record) is some(ahead) { waits.add_all(ahead) }
+    for item in conflicts.backward.successors(member) {
+      if readers.get(item) is some(ahead) { waits.add_all(ahead) }
     }
 
     granted.add(rank, waits)
@@ -45,9 +45,9 @@ pub fn untangle(
       first_lower = ranking.partition_point(it => standings[it] >= standings[member])
       var lower = BitSet.new(), waits = BitSet.new()
       _ = lower.add_range(first_lower, ranking.size)
-      for record in conflicts.backward.successors(member) {
-        if round is :promises and promised[record] != member { continue }
-        var wanted = copy writers.get(record) else continue
+      for item in conflicts.backward.successors(member) {
+        if round is :promises and promised[item] != member { continue }
+        var wanted = copy writers.get(item) else continue
         wanted.retain_all(lower)
         if round is :last_words and wanted.has_any(granted.behind[rank]) { continue }
         waits.add_all(wanted)
@@ -70,7 +70,7 @@ type Round = promises | last_words | leftovers
 fn last_writers(conflicts: Conflicts, line: [Size]) -> Map<Size, Size> {
   var last = Map<Size, Size>()
   for member in line {
-    for record in conflicts.backward.successors(member) { last[record] = member }
+    for item in conflicts.backward.successors(member) { last[item] = member }
   }
 
   last

@@ -23,7 +23,7 @@ pub fn find_safe(conflicts: Conflicts, ranking: [Size], rejected: [Size]) -> Lis
   is_safe
 }
 
-// A record `waits` for its readers who are left, and a transaction for the records that it writes.
+// An item `waits` for its readers who are left, and a transaction for the items that it writes.
 type Peeling { waits: List<Int>, is_gone: List<Bool>, free: List<Size> = [] }
 
 fn Peeling.new(conflicts: Conflicts) -> Peeling {
@@ -37,8 +37,8 @@ fn Peeling.new(conflicts: Conflicts) -> Peeling {
     if peeling.waits[transaction] == 0 { peeling.free.push(transaction) }
   }
 
-  for record in conflicts.transaction_count..graph.node_count {
-    peeling.release_writers(conflicts, record)
+  for item in conflicts.transaction_count..graph.node_count {
+    peeling.release_writers(conflicts, item)
   }
 
   peeling
@@ -46,18 +46,18 @@ fn Peeling.new(conflicts: Conflicts) -> Peeling {
 
 fn Peeling.remove(edit self, conflicts: Conflicts, transaction: Size) {
   @is_gone[transaction] = true
-  for record in conflicts.forward.successors(transaction) {
-    @waits[record] -= 1
-    @release_writers(conflicts, record)
+  for item in conflicts.forward.successors(transaction) {
+    @waits[item] -= 1
+    @release_writers(conflicts, item)
   }
 }
 
-// Nobody waits for its own read, so a record's last reader is released ahead of its other writers.
-fn Peeling.release_writers(edit self, conflicts: Conflicts, record: Size) {
-  if @waits[record] > 1 { return }
+// Nobody waits for its own read, so an item's last reader is released ahead of its other writers.
+fn Peeling.release_writers(edit self, conflicts: Conflicts, item: Size) {
+  if @waits[item] > 1 { return }
 
-  last_reader = conflicts.backward.successors(record).first_where(reader => not @is_gone[reader])
-  for writer in conflicts.forward.successors(record) {
+  last_reader = conflicts.backward.successors(item).first_where(reader => not @is_gone[reader])
+  for writer in conflicts.forward.successors(item) {
     if last_reader is some(reader) and writer != reader { continue }
     @waits[writer] -= 1
     if @waits[writer] == 0 { @free.push(writer) }

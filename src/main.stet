@@ -55,7 +55,8 @@ claim before Store.save(store, change) {
   if change is :submitted(added) { store.database.could_join(added) }
 }
 
-// There's no way to write a file that goes around those rules.
+// There's no way to write a file that goes around those rules: only these functions of
+// src/storage.stet may change one. What they do inside is left to the two claims that follow.
 claim never uses files except [
   files.read,
   storage.create,
@@ -66,9 +67,12 @@ claim never uses files except [
   Store.save_report,
 ]
 
-// A command opens just one folder, and only changes files through that, never by their paths.
+// A command opens just one folder.
 claim before io.Folder.open_to_edit(_) { not (io.Folder.open_to_edit returned _) }
 
+// The list above says who may change files. This one says how, and binds src/storage.stet too: only
+// through that open folder, and never by a path, which may have come to name another database. A
+// path is used just to read the script, and to make or open the folder.
 claim never uses files except [
   io.reader_or_stdin,
   io.Reader.each_line,

@@ -291,7 +291,7 @@ fn Model.read_ring(self, loser: Request, accepted: [Request], line: Str) -> List
 }
 
 fn Model.expect_link(self, reader: Request, writer: Request, line: Str) {
-  standing = match @past_rejections(reader.name) {
+  standing_text = match @past_rejections(reader.name) {
     0 => "priority {reader.priority}"
     1 => "priority {reader.priority} + 1 past rejection"
     count => "priority {reader.priority} + {count} past rejections"
@@ -299,10 +299,10 @@ fn Model.expect_link(self, reader: Request, writer: Request, line: Str) {
 
   expect reader.reads.any((key, _) => {
     writer.writes.has(key)
-      and line == "    {reader.name} ({standing}) read {key}, which {writer.name} writes"
+      and line == "    {reader.name} ({standing_text}) read {key}, which {writer.name} writes"
   })
     or reader.scans.any((group, _) => writer.writes.any((key, _) => {
       reason = "scanned {group}, where {writer.name} writes {key}"
-      key.starts_with(group) and line == "    {reader.name} ({standing}) {reason}"
+      key.starts_with(group) and line == "    {reader.name} ({standing_text}) {reason}"
     }))
 }

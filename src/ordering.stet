@@ -225,18 +225,18 @@ fn goes_first(
 }
 
 // The conflicts among the accepted transactions, with no way from one back to itself. If one both
-// reads and writes a record, it takes that record's place between the readers and the writers.
+// reads and writes an item, it takes that item's place between the readers and the writers.
 // Only one can, since two would be a cycle.
 fn accepted_graph(conflicts: Conflicts, is_accepted: [Bool]) -> Graph {
   node_count = conflicts.forward.node_count
-  var edges = List<(Int, Int)>(), last_record_read = List<Int?>.filled(is_accepted.size, none)
-  for record in conflicts.transaction_count..node_count {
-    readers = conflicts.backward.successors(record).filter(reader => is_accepted[reader])
-    writers = conflicts.forward.successors(record).filter(writer => is_accepted[writer])
-    for reader in readers { last_record_read[reader] = record }
+  var edges = List<(Int, Int)>(), last_item_read = List<Int?>.filled(is_accepted.size, none)
+  for item in conflicts.transaction_count..node_count {
+    readers = conflicts.backward.successors(item).filter(reader => is_accepted[reader])
+    writers = conflicts.forward.successors(item).filter(writer => is_accepted[writer])
+    for reader in readers { last_item_read[reader] = item }
 
-    editor = writers.first_where(writer => last_record_read[writer] == record)
-    middle = if editor is some(transaction) { Int(transaction) } else { record }
+    editor = writers.first_where(writer => last_item_read[writer] == item)
+    middle = if editor is some(transaction) { Int(transaction) } else { item }
     for reader in readers {
       if reader != middle { edges.push((reader, middle)) }
     }

@@ -17,19 +17,19 @@ pub fn choose(records: Records, batch: [Transaction]) -> Plan {
 // Transactions are admitted from the highest standing down, and none is ever put out again. So
 // each cycle that rejects one still stands at the end.
 fn propose(records: Records, batch: [Transaction]) -> Plan {
-  scanned = Survey.of(records, batch)
+  survey = Survey.of(records, batch)
   var verdicts = List<Verdict?>.filled(batch.size, none), candidates = List<Size>()
   for index, transaction in batch {
     if transaction.stale_read(records) is some(key) {
       verdicts[index] = :stale(key)
-    } else if scanned.stale_scan(transaction) is some(group) {
+    } else if survey.stale_scan(transaction) is some(group) {
       verdicts[index] = :stale_scan(group)
     } else {
       candidates.push(index)
     }
   }
 
-  conflicts = Conflicts.of(scanned, batch, candidates)
+  conflicts = Conflicts.of(survey, batch, candidates)
   standings = batch.map(transaction => transaction.standing())
   candidates.sort_by(index => -standings[index])  // A tie stays in order of arrival.
   for ring in take cycles.admit_in_order(conflicts, candidates) {

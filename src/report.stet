@@ -12,13 +12,13 @@ pub fn describe(title: Str, records: Records, batch: [Transaction], plan: Plan) 
       + wording.order(batch, plan, passes_first_come(records, surveyed, batch))
       + wording.rejections(records, surveyed, batch, plan)
 
-  scanned = Survey.of(records, batch)
-  passes = passes_first_come(records, scanned, batch)
+  survey = Survey.of(records, batch)
+  passes = passes_first_come(records, survey, batch)
   rejected_count = batch.size - plan.order.size
   var text = "{title}: {plan.order.size} accepted, {rejected_count} rejected."
   text.add(" First-come validation would accept {passes.count(has_passed => has_passed)}.\n")
   add_order(edit text, batch, plan, passes)
-  add_rejections(edit text, records, scanned, batch, plan)
+  add_rejections(edit text, records, survey, batch, plan)
   text
 }
 
@@ -35,26 +35,26 @@ fn add_order(edit text: Text, batch: [Transaction], plan: Plan, passes: [Bool]) 
 fn add_rejections(
   edit text: Text,
   records: Records,
-  scanned: Survey,
+  survey: Survey,
   batch: [Transaction],
   plan: Plan,
 ) {
-  claim text.bytes == (old text).bytes + wording.rejections(records, scanned, batch, plan)
+  claim text.bytes == (old text).bytes + wording.rejections(records, survey, batch, plan)
 
   if plan.order.size < batch.size { text.add("\nRejected:\n") }
   for index, verdict in plan.verdicts {
     match verdict {
       :accepted(_) => {}
       :stale(key) => add_stale_read(edit text, records, batch[index], key)
-      :stale_scan(group) => add_stale_scan(edit text, scanned, batch[index], group)
-      :cycle(ring) => add_cycle(edit text, scanned, batch, ring)
+      :stale_scan(group) => add_stale_scan(edit text, survey, batch[index], group)
+      :cycle(ring) => add_cycle(edit text, survey, batch, ring)
     }
   }
 }
 
 // Which transactions an engine would accept if it validated each one as it arrived.
-fn passes_first_come(records: Records, scanned: Survey, batch: [Transaction]) -> List<Bool> {
-  proved require scanned.has_stamps_of(records, batch) and scanned.has_writes_of(batch)
+fn passes_first_come(records: Records, survey: Survey, batch: [Transaction]) -> List<Bool> {
+  proved require survey.has_stamps_of(records, batch) and survey.has_writes_of(batch)
   claim result.size == batch.size and every index, has_passed in result {
     has_passed == is_valid_on_arrival(records, batch, result, index)
   }
@@ -69,7 +69,7 @@ fn passes_first_come(records: Records, scanned: Survey, batch: [Transaction]) ->
 
     invariant every group: Text {
       written_groups.has(group)
-        == any earlier in 0..index { passes[earlier] and scanned.written_by(earlier).has(group) }
+        == any earlier in 0..index { passes[earlier] and survey.written_by(earlier).has(group) }
     }
 
     invariant every done, has_passed in passes {
@@ -77,14 +77,14 @@ fn passes_first_come(records: Records, scanned: Survey, batch: [Transaction]) ->
     }
 
     is_valid = transaction.stale_read(records) is none
-      and scanned.stale_scan(transaction) is none
+      and survey.stale_scan(transaction) is none
       and not transaction.reads.any((key, _) => written.has(key))
       and not transaction.scans.any((group, _) => written_groups.has(group))
     prove is_valid == is_valid_on_arrival(records, batch, passes, index)
     passes.push(is_valid)
     if not is_valid { continue }
     for key, _ in transaction.writes { written.add(key) }
-    for group, _ in scanned.written_by(index) { written_groups.add(group) }
+    for group, _ in survey.written_by(index) { written_groups.add(group) }
   }
 
   passes
@@ -112,23 +112,23 @@ fn add_stale_read(edit text: Text, records: Records, transaction: Transaction, k
   text.add(" which is now {key}@{version_of(records, key)}\n")
 }
 
-fn add_stale_scan(edit text: Text, scanned: Survey, transaction: Transaction, group: Str) {
-  claim text.bytes == (old text).bytes + wording.stale_scan(scanned, transaction, group)
+fn add_stale_scan(edit text: Text, survey: Survey, transaction: Transaction, group: Str) {
+  claim text.bytes == (old text).bytes + wording.stale_scan(survey, transaction, group)
 
   text.add("  {transaction.name} is stale: it scanned {group}@{transaction.scans[group].text()},")
-  text.add(" which is now {group}@{scanned.stamps[group].text()}\n")
+  text.add(" which is now {group}@{survey.stamps[group].text()}\n")
 }
 
-fn add_cycle(edit text: Text, scanned: Survey, batch: [Transaction], ring: [Size]) {
-  claim text.bytes == (old text).bytes + wording.cycle(scanned, batch, ring)
+fn add_cycle(edit text: Text, survey: Survey, batch: [Transaction], ring: [Size]) {
+  claim text.bytes == (old text).bytes + wording.cycle(survey, batch, ring)
 
   add_ring(edit text, batch, ring)
   spec start = text.bytes
   for at in 0..ring.size {
     invariant text.bytes
-      == start + range_list(0, at).flat_map(done => wording.link_line(scanned, batch, ring, done))
+      == start + range_list(0, at).flat_map(done => wording.link_line(survey, batch, ring, done))
 
-    add_link(edit text, scanned, batch, ring, at)
+    add_link(edit text, survey, batch, ring, at)
   }
 }
 
@@ -141,25 +141,25 @@ fn add_ring(edit text: Text, batch: [Transaction], ring: [Size]) {
   text.add("{loser}\n")
 }
 
-fn add_link(edit text: Text, scanned: Survey, batch: [Transaction], ring: [Size], at: Size) {
-  claim text.bytes == (old text).bytes + wording.link_line(scanned, batch, ring, at)
+fn add_link(edit text: Text, survey: Survey, batch: [Transaction], ring: [Size], at: Size) {
+  claim text.bytes == (old text).bytes + wording.link_line(survey, batch, ring, at)
 
   next = ring[(at + 1) % ring.size]
   reader = batch[ring[at]]
   writer = batch[next]
   if reader.read_overwritten_by(writer) is some(key) {
-    text.add("    {reader.name} ({standing(reader)}) read {key}, which {writer.name} writes\n")
+    text.add("    {reader.name} ({standing_text(reader)}) read {key}, which {writer.name} writes\n")
     return
   }
 
-  (group, key) = scanned.overwritten_scan(batch, ring[at], next)
-    else panic("the plan's cycles have been checked")
-  text.add("    {reader.name} ({standing(reader)}) scanned {group},")
+  (group, key) =
+    survey.overwritten_scan(batch, ring[at], next) else panic("the plan's cycles have been checked")
+  text.add("    {reader.name} ({standing_text(reader)}) scanned {group},")
   text.add(" where {writer.name} writes {key}\n")
 }
 
-fn standing(transaction: Transaction) -> Text {
-  claim result.bytes == wording.standing(transaction)
+fn standing_text(transaction: Transaction) -> Text {
+  claim result.bytes == wording.standing_text(transaction)
 
   if transaction.past_rejections == 0 { return "priority {transaction.priority}" }
   rejections = transaction.past_rejections.with_noun("past rejection", "past rejections")

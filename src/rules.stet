@@ -115,8 +115,8 @@ pub fn check(records: Records, batch: [Transaction], plan: Plan) -> Bool {
 
   if not check_places(batch, plan) or not check_reads(records, batch, plan.order) { return false }
 
-  scanned = Survey.of(records, batch)
-  if not check_scans(records, scanned, batch, plan.order) { return false }
+  survey = Survey.of(records, batch)
+  if not check_scans(records, survey, batch, plan.order) { return false }
   for index, verdict in plan.verdicts {
     invariant every done in 0..index { is_justified(records, batch, plan, done) }
 
@@ -124,8 +124,8 @@ pub fn check(records: Records, batch: [Transaction], plan: Plan) -> Bool {
       :accepted(_) => true
       :stale(key) => batch[index].reads.get(key) is some(seen) and seen != version_of(records, key)
       :stale_scan(group) =>
-        batch[index].scans.get(group) is some(seen) and seen != scanned.stamps[group]
-      :cycle(ring) => check_ring(scanned, batch, plan, index, ring)
+        batch[index].scans.get(group) is some(seen) and seen != survey.stamps[group]
+      :cycle(ring) => check_ring(survey, batch, plan, index, ring)
     }
 
     if not has_evidence { return false }
@@ -173,41 +173,35 @@ fn check_reads(records: Records, batch: [Transaction], order: [Size]) -> Bool {
   true
 }
 
-fn check_scans(records: Records, scanned: Survey, batch: [Transaction], order: [Size]) -> Bool {
-  proved require scanned.has_stamps_of(records, batch) and scanned.has_writes_of(batch)
+fn check_scans(records: Records, survey: Survey, batch: [Transaction], order: [Size]) -> Bool {
+  proved require survey.has_stamps_of(records, batch) and survey.has_writes_of(batch)
   proved require every index in order { index < batch.size }
   claim result == keeps_scans_true(records, batch, order)
 
-  if scanned.stamps.is_empty() { return true }  // This only saves a pass over the batch.
+  if survey.stamps.is_empty() { return true }  // This only saves a pass over the batch.
 
   var written = Set<Text>()
   for place, index in order {
     invariant every earlier in 0..place {
-      every group, _ in scanned.written_by(order[earlier]) { written.has(group) }
+      every group, _ in survey.written_by(order[earlier]) { written.has(group) }
     }
 
     invariant every group in written {
-      any earlier in 0..place { scanned.written_by(order[earlier]).has(group) }
+      any earlier in 0..place { survey.written_by(order[earlier]).has(group) }
     }
 
     for group, seen in batch[index].scans {
-      if written.has(group) or scanned.stamps[group] != seen { return false }
+      if written.has(group) or survey.stamps[group] != seen { return false }
     }
 
-    for group, _ in scanned.written_by(index) { written.add(group) }
+    for group, _ in survey.written_by(index) { written.add(group) }
   }
 
   true
 }
 
-fn check_ring(
-  scanned: Survey,
-  batch: [Transaction],
-  plan: Plan,
-  loser: Size,
-  ring: [Size],
-) -> Bool {
-  proved require is_complete(batch, plan) and scanned.has_writes_of(batch)
+fn check_ring(survey: Survey, batch: [Transaction], plan: Plan, loser: Size, ring: [Size]) -> Bool {
+  proved require is_complete(batch, plan) and survey.has_writes_of(batch)
   claim result == is_lost_cycle(batch, plan.order, loser, ring)
 
   if ring.first() != loser { return false }
@@ -215,17 +209,17 @@ fn check_ring(
     winner = ring[at]
     if plan.verdicts.get(winner) is not some(:accepted(_)) { return false }
     if (batch[winner].standing(), loser) <= (batch[loser].standing(), winner) { return false }
-    if not check_link(scanned, batch, ring[at - 1], winner) { return false }
+    if not check_link(survey, batch, ring[at - 1], winner) { return false }
   }
 
-  check_link(scanned, batch, ring[ring.size - 1], loser)
+  check_link(survey, batch, ring[ring.size - 1], loser)
 }
 
-fn check_link(scanned: Survey, batch: [Transaction], reader: Size, writer: Size) -> Bool {
-  proved require scanned.has_writes_of(batch)
+fn check_link(survey: Survey, batch: [Transaction], reader: Size, writer: Size) -> Bool {
+  proved require survey.has_writes_of(batch)
   claim result == must_precede(batch, reader, writer)
 
   reader != writer
     and (batch[reader].read_overwritten_by(batch[writer]) is not none
-      or scanned.overwritten_scan(batch, reader, writer) is not none)
+      or survey.overwritten_scan(batch, reader, writer) is not none)
 }

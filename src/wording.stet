@@ -24,20 +24,15 @@ pub spec fn place_line(batch: [Transaction], plan: Plan, passes: [Bool], place: 
   "  {place + 1}. {accepted.name}{remark}\n".bytes
 }
 
-pub spec fn rejections(
-  records: Records,
-  scanned: Survey,
-  batch: [Transaction],
-  plan: Plan,
-) -> [u8] {
+pub spec fn rejections(records: Records, survey: Survey, batch: [Transaction], plan: Plan) -> [u8] {
   heading = if plan.order.size < batch.size { "\nRejected:\n" } else { "" }
   heading.bytes + range_list(0, plan.verdicts.size)
-    .flat_map(index => rejection(records, scanned, batch, plan, index))
+    .flat_map(index => rejection(records, survey, batch, plan, index))
 }
 
 pub spec fn rejection(
   records: Records,
-  scanned: Survey,
+  survey: Survey,
   batch: [Transaction],
   plan: Plan,
   index: Int,
@@ -49,11 +44,11 @@ pub spec fn rejection(
       []
     }
     some(:stale_scan(group)) => if batch.get(index) is some(late) {
-      stale_scan(scanned, late, group)
+      stale_scan(survey, late, group)
     } else {
       []
     }
-    some(:cycle(ring)) => cycle(scanned, batch, ring)
+    some(:cycle(ring)) => cycle(survey, batch, ring)
     some(:accepted(_)) | none => []
   }
 }
@@ -65,17 +60,17 @@ pub spec fn stale_read(records: Records, late: Transaction, key: Str) -> [u8] {
 }
 
 // By its own claim, `Survey.of` gives each scanned group's true stamp.
-pub spec fn stale_scan(scanned: Survey, late: Transaction, group: Str) -> [u8] {
+pub spec fn stale_scan(survey: Survey, late: Transaction, group: Str) -> [u8] {
   seen = late.scans.get(group) else return []
-  current = scanned.stamps.get(group) else return []
+  current = survey.stamps.get(group) else return []
   "  {late.name} is stale: it scanned {group}@{seen.version}:{seen.count},".bytes
     + " which is now {group}@{current.version}:{current.count}\n".bytes
 }
 
 // The first line goes all the way around the ring, and then each link has a line of its own.
-pub spec fn cycle(scanned: Survey, batch: [Transaction], ring: [Size]) -> [u8] {
+pub spec fn cycle(survey: Survey, batch: [Transaction], ring: [Size]) -> [u8] {
   ring_line(batch, ring)
-    + range_list(0, ring.size).flat_map(at => link_line(scanned, batch, ring, at))
+    + range_list(0, ring.size).flat_map(at => link_line(survey, batch, ring, at))
 }
 
 pub spec fn ring_line(batch: [Transaction], ring: [Size]) -> [u8] {
@@ -88,21 +83,21 @@ pub spec fn ring_line(batch: [Transaction], ring: [Size]) -> [u8] {
 // By its own claim, `read_overwritten_by` gives a record that the one read and the other writes.
 // Likewise `overwritten_scan` gives a group that the one scanned, and a key that the other writes
 // there.
-pub spec fn link_line(scanned: Survey, batch: [Transaction], ring: [Size], at: Int) -> [u8] {
+pub spec fn link_line(survey: Survey, batch: [Transaction], ring: [Size], at: Int) -> [u8] {
   if not 0 <= at < ring.size { return [] }
   reader = batch.get(ring[at]) else return []
   next = ring.get(at + 1) else ring[0]
   writer = batch.get(next) else return []
-  start = "    {reader.name} (".bytes + standing(reader)
+  start = "    {reader.name} (".bytes + standing_text(reader)
   if reader.read_overwritten_by(writer) is some(key) {
     return start + ") read {key}, which {writer.name} writes\n".bytes
   }
 
-  (group, key) = scanned.overwritten_scan(batch, ring[at], next) else return []
+  (group, key) = survey.overwritten_scan(batch, ring[at], next) else return []
   start + ") scanned {group}, where {writer.name} writes {key}\n".bytes
 }
 
-pub spec fn standing(member: Transaction) -> [u8] {
+pub spec fn standing_text(member: Transaction) -> [u8] {
   "priority {member.priority}".bytes + match member.past_rejections {
     0 => []
     1 => " + 1 past rejection".bytes
