@@ -1,5 +1,5 @@
 // These say what must never happen to the last word, without working out the right order.
-import graph { Components }
+import graph { Components, Graph }
 import random { Rng }
 import ./model
 import ./planner
