@@ -1,6 +1,7 @@
 // These say what must never happen to the last word, without working out the right order.
 import graph { Components, Graph }
 import random { Rng }
+import ./knots { max_untangled }
 import ./model
 import ./planner
 import ./transactions { Stamp, Transaction, Write }
