@@ -100,6 +100,31 @@ test "names the line of a mistake in a transaction" {
   expect_mistake("transaction a\nread seen@1\nwrite changed v\n{step}\nend", 4, problem)
 }
 
+test "a line with two mistakes is refused for the one that's looked for first" {
+  (line, problem) = each<(Str, Problem)>(
+    ("write k \u{1b}\u{2028}v", :bad_line_ending),
+    ("# \u{1b}\u{2028}v", :bad_line_ending),
+    ("erase k\u{1b}", :unprintable),
+    ("write k@\u{200f} v", :unprintable),
+    ("write k@ \u{1b}", :unprintable),
+    ("write k@ \u{200f}", :bad_key),
+    ("write k@", :bad_write),
+    ("delete k@ j", :bad_delete),
+    ("read @x", :bad_read),
+    ("read seen\u{a0}@x", :bad_read),
+    ("scan g@x", :bad_scan),
+    ("read seen\u{a0}@1", :read_twice),
+  )
+
+  expect_mistake("transaction a\nread seen\u{a0}@1\n{line}\nend", 3, problem)
+}
+
+test "a heading with two mistakes is refused for the one that's looked for first" {
+  expect_mistake(concat(["# \u{2028}", [u8(0xff)]]), 1, :not_utf8)
+  expect_mistake("transaction a\nend\ntransaction a priority high", 3, :bad_priority)
+  expect_mistake("transaction a\nend\ntransaction a priority high 1", 3, :no_transaction)
+}
+
 test "names the line of a malformed or repeated scan" {
   (operands, problem) = each(
     ("", Problem.bad_scan),
