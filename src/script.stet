@@ -84,44 +84,56 @@ pub fn is_key(text: Str) -> Bool {
 
 pub fn is_group(text: Str) -> Bool { is_key(text) and text.ends_with("/") }
 
+// A line's first two words, and all that follows them. Any of these may be empty.
+data Parts { verb: Str, operand: Str, rest: Str }
+
+// A line between a transaction's heading and its `end`.
+type Step =
+  | read(key: Str, version: Version)
+  | scan(group: Str, stamp: Stamp)
+  | write(key: Str, value: Str)
+  | delete(key: Str)
+
+// A line is refused for the first of these mistakes that it has:
+// 1. It isn't UTF-8, or has another line ending in it. That goes for a comment too.
+// 2. It has an unprintable character, other than a mark of direction in a value.
+// 3. It doesn't have the shape of a heading or a step, or its key or group isn't one.
+// 4. It repeats a name, or what its transaction has already read, scanned or written.
+//
+// An odd space in a name, a key or a group is only noted, so that every other mistake comes first.
 fn Parser.read_line(edit self, bytes: [u8]) {
   line = (bytes.utf8() else fail Problem.not_utf8).trim()
   if line.chars.any(c => is_other_line_ending(c)) { fail Problem.bad_line_ending }
   if line.is_empty() or line.starts_with("#") { return }
-  if line.chars.any(c => is_unprintable(c)) and (@open is none or not is_printable_write(line)) {
-    fail Problem.unprintable
-  }
+
+  parts = take_apart(line)
+  value = if @open is not none and parts.verb == "write" { parts.rest } else { "" }
+  words = line[..line.size - value.size]
+  if not words.chars.all(c => is_printable(c)) { fail Problem.unprintable }
+  if not value.chars.all(c => is_printable(c) or is_direction_mark(c)) { fail Problem.unprintable }
 
   if line == "end" and @open.take() is some(transaction) {
     @finished.push(transaction)
   } else if edit @open is some(transaction) {
-    (word, is_record) = add_step(edit transaction, line)
-    if first_odd_space(word) is some(character) {
-      key: Text? = if is_record { word } else { none }
-      @odd_spaces.push(OddSpace { line_number: @line_number, character, key })
+    step = parse_step(parts)
+    add_step(edit transaction, step)
+    match step {
+      :read(key, _) | :write(key, _) | :delete(key) => @note_odd_space(key, key: key)
+      :scan(group, _) => @note_odd_space(group, key: none)
     }
   } else {
-    transaction = parse_heading(line)
+    transaction = parse_heading(parts)
     if not @names.add(transaction.name) { fail Problem.name_used_twice }
-    if first_odd_space(transaction.name) is some(character) {
-      @odd_spaces.push(OddSpace { line_number: @line_number, character, key: none })
-    }
-
+    @note_odd_space(transaction.name, key: none)
     @open = transaction
     @opened_on_line = @line_number
   }
 }
 
-fn is_unprintable(c: Char) -> Bool { c != '\t' and c.is_unsafe_to_print() }
-
-// A value may have the marks that pasted Hebrew or Arabic needs. Each acts like an invisible
-// letter, and doesn't override the direction of what follows.
-fn is_printable_write(line: Str) -> Bool {
-  (verb, operands) = cut_word(line)
-  (key, value) = cut_word(operands)
-  verb == "write"
-    and not key.chars.any(c => is_unprintable(c))
-    and value.chars.all(c => c is '\u{200e}' | '\u{200f}' | '\u{61c}' or not is_unprintable(c))
+fn Parser.note_odd_space(edit self, word: Str, key: Str?) {
+  if word.chars.first_where(c => is_odd_space(c)) is some(character) {
+    @odd_spaces.push(OddSpace { line_number: @line_number, character, key })
+  }
 }
 
 // An editor may show what follows one of these as a new line, so a comment mustn't swallow it.
@@ -129,82 +141,91 @@ fn is_other_line_ending(c: Char) -> Bool {
   c is '\r' | '\u{b}' | '\u{c}' | '\u{85}' | '\u{2028}' | '\u{2029}'
 }
 
-// These look like a blank or like nothing, but they don't end a word.
-fn first_odd_space(word: Str) -> Char? {
-  word.chars.first_where(c => c.is_space() or c is '\u{200b}' | '\u{2060}' | '\u{feff}')
-}
+fn is_printable(c: Char) -> Bool { c == '\t' or not c.is_unsafe_to_print() }
 
-fn parse_heading(line: Str) -> Transaction {
-  match line.words().list() {
-    ["transaction", name] => Transaction { name }
-    ["transaction", name, "priority", number] => Transaction {
-      name,
-      priority: number.to_int() else fail Problem.bad_priority,
-    }
+// Pasted Hebrew or Arabic needs these. Each acts like an invisible letter, and doesn't override the
+// direction of what follows.
+fn is_direction_mark(c: Char) -> Bool { c is '\u{200e}' | '\u{200f}' | '\u{61c}' }
+
+// Inside a word, these look like a blank or like nothing, but they don't end it.
+fn is_odd_space(c: Char) -> Bool { c.is_space() or c is '\u{200b}' | '\u{2060}' | '\u{feff}' }
+
+fn parse_heading(parts: Parts) -> Transaction {
+  if parts.verb != "transaction" or parts.operand.is_empty() { fail Problem.no_transaction }
+
+  priority = match parts.rest.words().list() {
+    [] => 0
+    ["priority", number] => number.to_int() else fail Problem.bad_priority
     else => fail Problem.no_transaction
   }
+
+  Transaction { name: parts.operand, priority }
 }
 
-// Returns the step's key or group, and whether it's a key.
-fn add_step(edit transaction: Transaction, line: Str) -> (Str, Bool) {
-  (verb, operands) = cut_word(line)
-  (target, rest) = cut_word(operands)
+fn parse_step(parts: Parts) -> Step {
+  Parts { verb, operand, rest } = parts
   match verb {
     "read" => {
+      (key, some(digits)) = operand.cut_last('@') else fail Problem.bad_read
+      version = parse_size(digits) else fail Problem.bad_read
       if not rest.is_empty() { fail Problem.bad_read }
-      return (add_read(edit transaction, target), true)
+      :read(checked_key(key), version)
     }
     "scan" => {
+      (group, some(numbers)) = operand.cut_last('@') else fail Problem.bad_scan
+      stamp = parse_stamp(numbers) else fail Problem.bad_scan
       if not rest.is_empty() { fail Problem.bad_scan }
-      return (add_scan(edit transaction, target), false)
+      if not is_group(group) { fail Problem.bad_group }
+      :scan(group, stamp)
     }
     "write" => {
       if rest.is_empty() { fail Problem.bad_write }
-      add_write(edit transaction, target, :set(rest))
+      :write(checked_key(operand), rest)
     }
     "delete" => {
-      if target.is_empty() or not rest.is_empty() { fail Problem.bad_delete }
-      add_write(edit transaction, target, :delete)
+      if operand.is_empty() or not rest.is_empty() { fail Problem.bad_delete }
+      :delete(checked_key(operand))
     }
     else => fail Problem.unknown_step
   }
-
-  (target, true)
 }
 
-// Returns the key, without its version.
-fn add_read(edit transaction: Transaction, target: Str) -> Str {
-  (key, some(digits)) = target.cut_last('@') else fail Problem.bad_read
-  number = digits.parse_digits(10) else fail Problem.bad_read
-  version = Version.of(number) else fail Problem.bad_read
+fn checked_key(key: Str) -> Str {
   if not is_key(key) { fail Problem.bad_key }
-  if transaction.reads.has(key) { fail Problem.read_twice }
-  transaction.reads[key] = version
   key
-}
-
-// Returns the group, without its stamp.
-fn add_scan(edit transaction: Transaction, target: Str) -> Str {
-  (group, some(numbers)) = target.cut_last('@') else fail Problem.bad_scan
-  stamp = parse_stamp(numbers) else fail Problem.bad_scan
-  if not is_group(group) { fail Problem.bad_group }
-  if transaction.scans.has(group) { fail Problem.scanned_twice }
-  transaction.scans[group] = stamp
-  group
 }
 
 fn parse_stamp(text: Str) -> Stamp? {
   (version, some(count)) = text.cut(':') else return none
-  Stamp {
-    version: try Version.of(try version.parse_digits(10)),
-    count: try Size.of(try count.parse_digits(10)),
+  Stamp { version: try parse_size(version), count: try parse_size(count) }
+}
+
+fn parse_size(digits: Str) -> Size? { Size.of(try digits.parse_digits(10)) }
+
+fn add_step(edit transaction: Transaction, step: Step) {
+  match step {
+    :read(key, version) => {
+      if transaction.reads.has(key) { fail Problem.read_twice }
+      transaction.reads[key] = version
+    }
+    :scan(group, stamp) => {
+      if transaction.scans.has(group) { fail Problem.scanned_twice }
+      transaction.scans[group] = stamp
+    }
+    :write(key, value) => add_write(edit transaction, key, :set(value))
+    :delete(key) => add_write(edit transaction, key, :delete)
   }
 }
 
 fn add_write(edit transaction: Transaction, key: Str, take write: Write) {
-  if not is_key(key) { fail Problem.bad_key }
   if transaction.writes.has(key) { fail Problem.written_twice }
   transaction.writes[key] = write
+}
+
+fn take_apart(line: Str) -> Parts {
+  (verb, operands) = cut_word(line)
+  (operand, rest) = cut_word(operands)
+  Parts { verb, operand, rest }
 }
 
 const blanks = ascii_set(" \t")
