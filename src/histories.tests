@@ -12,8 +12,6 @@ pub const keys: [Text] = [
 pub const groups: [Text] = ["a/", "a/b/", "b/", "scene/", "scene/1/"]
 const priorities: [Int] = [0, 0, 0, 0, 0, 1, 1, 1, 2, 2, -1, -1, Int.min_value(), Int.max_value()]
 
-pub const step_count = 50
-
 pub type Step =
   | submit(script: List<Request>)
   | submit_cut_short(script: List<Request>)  // The transaction after these has no `end`.

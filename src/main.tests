@@ -73,15 +73,16 @@ test "the README's double booking is prevented as it says" with scenarios {
 // This was written by a build that allowed odd spaces, so it has some in keys and in a name.
 const old_database: [(Str, [u8])] = embed "../test/old-database/"
 
-fn with_old_database(scene: fn()) {
+// Like `with_database`, but db starts with these files.
+fn with_saved_database(files: [(Str, [u8])], scene: fn()) {
   scenarios.run(main, autostart: false, files: scripts, () => {
-    for (name, contents) in old_database { scenarios.write_file("db/{name}", contents) }
+    for (name, contents) in files { scenarios.write_file("db/{name}", contents) }
     scene()
   })
 }
 
 test "a database from an earlier build opens, with its reports and its open batch" with scenarios {
-  with_old_database(() => {
+  with_saved_database(old_database, () => {
     expect output_of("show db")
       == "scene/12@1 09:00 on the rooftop\nscene/12\u{a0}07:00@2 on the rooftop\n"
     expect output_of("report db 1").starts_with("Batch 1: 1 accepted, 0 rejected.")
@@ -102,7 +103,7 @@ test "a database from an earlier build opens, with its reports and its open batc
 }
 
 test "an earlier build's records can be listed and scanned at once" with scenarios {
-  with_old_database(() => {
+  with_saved_database(old_database, () => {
     expect output_of("list db scene/").starts_with("scene/@2:2\n  scene/12@1 09:00 on the rooftop")
     _ = output_of("submit db", "transaction di\nscan scene/@2:2\nscan cast/@0:0\nend")
     expect output_of("commit db").contains("  1. di (first-come would reject it)\n  2. ben\n")
@@ -176,8 +177,7 @@ test "each committed batch's report can be printed again" with scenarios {
     for number in [-1, 0, 3] { expect run_command("report db {number}") == not_committed }
 
     scenarios.write_file("db/reports/1", second)
-    expect run_command("report db 1")
-      == failure(2, "the database's file reports/1 is damaged or missing")
+    expect run_command("report db 1") == damaged("reports/1")
   })
 }
 
@@ -188,7 +188,7 @@ fn damaged(file: Str) -> CommandResult {
 fn bytes_of(path: Str) -> List<u8> { scenarios.read_file_bytes(path) else panic("it's missing") }
 
 test "another batch's report, or four zero bytes, isn't printed as a report" with scenarios {
-  with_old_database(() => {
+  with_saved_database(old_database, () => {
     scenarios.write_file("db/reports/1", each(bytes_of("db/reports/2"), List.filled(4, u8(0))))
     expect run_command("report db 1") == damaged("reports/1")
   })
@@ -203,25 +203,20 @@ fn commit_batches(count: Size) {
   }
 }
 
-fn database_files() -> Map<Text, List<u8>> {
-  scenarios.main_host().edit_disk(disk => disk.files.filter((path, _) => path.starts_with("db/")))
-}
-
 test "whichever file takes another's place, it's named as damaged and not believed" with scenarios {
   with_database(() => {
     commit_batches(11)
-    files = database_files()
+    files = files_in("db")
     expect files.size == 13
     stand_ins = files.values() + List.filled_by(9, size => List.filled(size, u8(0)))
-    for path, intact in files {
-      name = path.trim_prefix("db/")
+    for name, intact in files {
       for contents in stand_ins {
         if contents == intact { continue }
-        scenarios.write_file(path, contents)
+        scenarios.write_file("db/{name}", contents)
         expect run_command("report db {name.strip_prefix("reports/") else ""}") == damaged(name)
       }
 
-      scenarios.write_file(path, intact)
+      scenarios.write_file("db/{name}", intact)
     }
   })
 }
@@ -267,12 +262,12 @@ test "no command uses or changes a database whose head is two or more commits ol
 
       for (committed, head) in heads.filter(((committed, _)) => committed <= number - 2) {
         scenarios.write_file("db/head", head)
-        before = database_files()
+        before = files_in("db")
         expect [old_head(committed + 2), damaged("log.0"), damaged("log.1")].has(
           run_command(command)
         )
         expect output_of("init db") == "The database is ready.\n"
-        expect database_files() == before
+        expect files_in("db") == before
       }
 
       scenarios.write_file("db/head", heads[heads.size - 1].1)
@@ -284,7 +279,7 @@ test "a script that's refused adds none of its transactions" with scenarios {
   with_database(() => {
     _ = output_of("submit db ana")
     expect run_command("submit db", input: "transaction ben\nend\ntransaction ana\nend\n")
-      == failure(1, "the open batch has a different transaction named ana")
+      == name_taken("ana")
     expect run_command("submit db", input: "transaction ben\nend\ntransaction cy\nwrite a cut sh")
       == failure(1, "line 3: this transaction has no `end`")
     expect output_of("submit db ben") == "ben is in batch 1.\n"
@@ -363,7 +358,7 @@ test "a value, a comment and `show` may have any odd space" with scenarios {
 
 test "only the exact key of a record that exists may have an odd space" with scenarios {
   key = "scene/12\u{a0}07:00"
-  with_old_database(() => {
+  with_saved_database(old_database, () => {
     for (text, line_number, code) in [
       ("transaction {key}\nend", 1, "U+00A0"),
       ("transaction di\nread {key}@2\nwrite {key}0 v\nend", 3, "U+00A0"),
@@ -420,8 +415,7 @@ test "a transaction that differs in any way from the one with its name is refuse
 
   with_database(() => {
     _ = output_of("submit db", script_for_ana(1, first))
-    expect run_command("submit db", input: script_for_ana(priority, steps))
-      == failure(1, "the open batch has a different transaction named ana")
+    expect run_command("submit db", input: script_for_ana(priority, steps)) == name_taken("ana")
 
     // The first one is still there, and the order of its lines doesn't matter.
     reordered = script_for_ana(1, "delete d, write c v, read b@0, read a@0")
@@ -435,12 +429,20 @@ test "a transaction is the same one only with the same scans, in any order" with
     _ = output_of("submit db", script_for_ana(0, "scan a/@0:0, scan b/@1:2"))
     for other in ["", "scan b/@2:2", "scan b/@1:1", "scan c/@1:2", "read b/@1"] {
       expect run_command("submit db", input: script_for_ana(0, "scan a/@0:0, {other}"))
-        == failure(1, "the open batch has a different transaction named ana")
+        == name_taken("ana")
     }
 
     _ = output_of("submit db", script_for_ana(0, "scan b/@1:2, scan a/@0:0"))
     expect output_of("commit db").starts_with("Batch 1: 0 accepted, 1 rejected.")
   })
+}
+
+fn no_database() -> CommandResult {
+  failure(2, "there's no database there, and `init` makes one")
+}
+
+fn name_taken(name: Str) -> CommandResult {
+  failure(1, "the open batch has a different transaction named {name}")
 }
 
 fn not_in_batch(name: Str) -> CommandResult {
@@ -492,7 +494,7 @@ test "a batch with everyone withdrawn is empty, and keeps its number" with scena
 }
 
 test "a withdrawn name comes back as the latest arrival, with its count unchanged" with scenarios {
-  with_old_database(() => {
+  with_saved_database(old_database, () => {
     _ = output_of("withdraw db ben")
     _ = output_of("submit db", "transaction di\nend\ntransaction ben priority -1\nend")
     expect output_of("preview db").ends_with("  1. cy\u{a0}\n  2. di\n  3. ben\n")
@@ -504,7 +506,7 @@ test "a withdrawn name comes back as the latest arrival, with its count unchange
 }
 
 test "any name in the open batch can be withdrawn" with scenarios {
-  with_old_database(() => {
+  with_saved_database(old_database, () => {
     _ = output_of("submit db", "transaction --help\nend")
     expect output_of("withdraw db -- --help 'cy\u{a0}'")
       == "--help is withdrawn from batch 3.\ncy\u{a0} is withdrawn from batch 3.\n"
@@ -520,7 +522,7 @@ test "`list` prints each group in the order given, with its stamp and its record
     }
 
     _ = output_of("submit db", "transaction waiting\nwrite b/1 v\nend")
-    before = database_files()
+    before = files_in("db")
     expect output_of("list db a/b/c/ b/ a/b/ a/b/c/") == """
       a/b/c/@1:1
         a/b/c/d@1 is  set
@@ -535,7 +537,7 @@ test "`list` prints each group in the order given, with its stamp and its record
         a/b/c/d@1 is  set
 
       """
-    expect database_files() == before
+    expect files_in("db") == before
     expect output_of("show db a/ a/b/") == "a/@0\na/b/@1 is  set\n"
   })
 }
@@ -548,8 +550,7 @@ test "`list` names the first argument that isn't a group, and needs a database" 
     }
 
     expect run_command("list db").exit_code == 2
-    expect run_command("list typo a/")
-      == failure(2, "there's no database there, and `init` makes one")
+    expect run_command("list typo a/") == no_database()
 
     scenarios.write_file("db/head", "scribble")
     expect run_command("list db a/") == damaged("head")
@@ -864,8 +865,7 @@ test "pasted Hebrew and Arabic keep their marks of direction, but only in values
 const old_order: [(Str, [u8])] = embed "../test/old-order/"
 
 test "an earlier batch keeps its order, and an open one is committed by standing" with scenarios {
-  scenarios.run(main, autostart: false, files: scripts, () => {
-    for (name, contents) in old_order { scenarios.write_file("db/{name}", contents) }
+  with_saved_database(old_order, () => {
     expect output_of("show db") == "call/mara@1 09:00\n"
     expect output_of("commit db").ends_with("Order:\n  1. di\n  2. ana\n")
     expect output_of("show db") == "call/mara@2 06:00\n"
@@ -877,8 +877,7 @@ test "each failure has its message and exit code" with scenarios {
   with_database(() => {
     expect run_command("show db a@1")
       == failure(1, `"a@1" isn't a key, which is one word with no @`)
-    expect run_command("submit typo ana")
-      == failure(2, "there's no database there, and `init` makes one")
+    expect run_command("submit typo ana") == no_database()
     expect run_command("submit db typo") == failure(2, `"typo": no such file or folder`)
     expect run_command("show").exit_code == 2
 
@@ -887,16 +886,14 @@ test "each failure has its message and exit code" with scenarios {
     expect process.wait_for_exit(1m) == 3
 
     scenarios.write_file("db/head", "scribble")
-    expect run_command("show db") == failure(2, "the database's file head is damaged or missing")
+    expect run_command("show db") == damaged("head")
   })
 }
 
 test "`init` doesn't start again on top of reports that a commit would replace" with scenarios {
   files: [(Str, [u8])] = [("db/reports/1", "Day 1: two scenes were shot.")]
   scenarios.run(main, autostart: false, files: files, () => {
-    for command in ["show db", "init db"] {
-      expect run_command(command) == failure(2, "the database's file head is damaged or missing")
-    }
+    for command in ["show db", "init db"] { expect run_command(command) == damaged("head") }
   })
 }
 
@@ -920,7 +917,7 @@ fn take_step(edit rng: Rng, edit model: Model, edit reports: List<Text>, step: S
     :submit(requests) => {
       receipts = requests.map(request => "{request.name} is in batch {number}.\n")
       expected = match model.submit(requests) {
-        some(name) => failure(1, "the open batch has a different transaction named {name}")
+        some(name) => name_taken(name)
         none => CommandResult { stdout: receipts.join("") }
       }
 
@@ -1091,17 +1088,32 @@ table Concurrent | arguments: Str {
   report         | "report db"
 }
 
-test "a commit that's killed at any point can't bring back a later withdrawal" with scenarios {
-  operation = each(1..=80)
-  with_open_cycle(() => {
-    (_, killed) = sim.pause_at_file_operation(
-      operation,
-      1s,
-      () => run_command("commit db"),
-      process => sim.kill(process),
-    )
+// No command gets this far, which is checked so that no operation is left out.
+const operation_limit = 80
 
-    if operation == 80 { expect killed is none }  // So no operation was left out.
+// Runs the test once for each of the command's file operations, from the `first` on, and pauses the
+// command before that one while `interrupt` runs. It also tries letting the command finish. Returns
+// the command's result, and whether it was interrupted.
+fn interrupt_at_each_operation<T>(
+  command: concurrent fn() -> T,
+  interrupt: concurrent fn(Int),
+  first: Int = 1,
+) -> (T, Bool) {
+  operation = each(first..=operation_limit)
+
+  // The pause is short, since a long wait for the lock would print a notice.
+  (outcome, interruption) = sim.pause_at_file_operation(operation, 1s, command, interrupt)
+  if operation == operation_limit { expect interruption is none }
+  (outcome, interruption is not none)
+}
+
+fn kill_commit_at_each_operation() {
+  _ = interrupt_at_each_operation(() => run_command("commit db"), process => sim.kill(process))
+}
+
+test "a commit that's killed at any point can't bring back a later withdrawal" with scenarios {
+  with_open_cycle(() => {
+    kill_commit_at_each_operation()
     withdrawal = run_command("withdraw db ben")
     scenarios.power_loss()
     _ = output_of("commit db")
@@ -1132,12 +1144,9 @@ test "a command that runs while the log is being replaced acts as if it took tur
 }
 
 test "a reader that's overtaken by two commits doesn't take them for damage" with scenarios {
-  operation = each(1..=20)
   with_database(() => {
     commit_batches(1)
-    (shown, overtaken) = sim.pause_at_file_operation(
-      operation,
-      1s,  // A long wait for the lock would print a notice.
+    (shown, _) = interrupt_at_each_operation(
       () => output_of("show db c"),
       _ => for _ in 0..2 {
         _ = output_of("submit db cy")
@@ -1146,7 +1155,6 @@ test "a reader that's overtaken by two commits doesn't take them for damage" wit
     )
 
     expect shown is "c@0\n" | "c@2 by cy\n" | "c@3 by cy\n"
-    if operation == 20 { expect overtaken is none }  // So no operation was left out.
   })
 }
 
@@ -1215,7 +1223,7 @@ const every_command: [(Str, Str)] = [
 // that finds the database, so it's the earliest that the command could know which is meant.
 test "whenever its folder is replaced, a command keeps to the database it began on" with scenarios {
   (command, step) = each(every_command)
-  (is_link, operation) = (each(false, true), each(2..=70))
+  is_link = each(false, true)
   scenarios.run(main, autostart: false, files: scripts, () => {
     for folder in ["monday", "twin"] { make_day(folder, "monday", step) }
     make_day("tuesday", "tuesday", "")
@@ -1223,18 +1231,16 @@ test "whenever its folder is replaced, a command keeps to the database it began 
     expected = output_of(command.replace("DB", "twin"))
 
     if is_link { symlink("monday", "db") } else { rename("monday", "db") }
-    (printed, replaced) = sim.pause_at_file_operation(
-      operation,
-      1s,
+    (printed, was_replaced) = interrupt_at_each_operation(
       () => output_of(command.replace("DB", "db")),
       _ => {
         rename("db", if is_link { "old-link" } else { "monday" })
         if is_link { symlink("tuesday", "db") } else { rename("tuesday", "db") }
       },
+      first: 2,
     )
 
-    if operation == 70 { expect replaced is none }  // So no operation was left out.
-    if replaced is none { return }
+    if not was_replaced { return }
     expect printed == expected and files_in("monday") == files_in("twin")
     expect files_in(if is_link { "tuesday" } else { "db" }) == untouched
   })
@@ -1242,13 +1248,10 @@ test "whenever its folder is replaced, a command keeps to the database it began 
 
 test "whenever its empty folder is replaced, `init` leaves the other database alone"
     with scenarios {
-  operation = each(1..=40)
   scenarios.run(main, autostart: false, files: [("db/stranger", "a file")], () => {
     make_day("tuesday", "tuesday", "")
     untouched = files_in("tuesday")
-    (_, replaced) = sim.pause_at_file_operation(
-      operation,
-      1s,
+    (_, was_replaced) = interrupt_at_each_operation(
       () => output_of("init db"),
       _ => {
         rename("db", "monday")
@@ -1256,8 +1259,7 @@ test "whenever its empty folder is replaced, `init` leaves the other database al
       },
     )
 
-    if operation == 40 { expect replaced is none }  // So no operation was left out.
-    if replaced is not none { expect files_in("db") == untouched }
+    if was_replaced { expect files_in("db") == untouched }
   })
 }
 
@@ -1303,16 +1305,8 @@ fn copy_by_hard_links(from: Path, to: Path) {
 
 // The copy shares whatever the killed commit left, such as its report or a longer log.
 test "a hard-linked copy goes its own way, wherever the last commit was killed" with scenarios {
-  operation = each(1..=80)
   with_open_cycle(() => {
-    (_, killed) = sim.pause_at_file_operation(
-      operation,
-      1s,
-      () => run_command("commit db"),
-      process => sim.kill(process),
-    )
-
-    if operation == 80 { expect killed is none }  // So no operation was left out.
+    kill_commit_at_each_operation()
     copy_by_hard_links("db", "trial")
     for (folder, other) in [("db", "trial"), ("trial", "db")] {
       before = views.map(view => output_of(view.replace("db", other)))
