@@ -1,38 +1,151 @@
 // These tests run the real main on a simulated machine.
-import file_details
-import io
 import random { Rng }
-import server/scenarios {
-  CommandResult, check_all_or_nothing, check_concurrent, run_command, start_command,
-}
 import sim
-import tasks
+import server/scenarios { CommandResult, run_command, start_command }
 import ./histories { Step }
 import ./model { Model }
 
-const scripts: [(Str, [u8])] = [
+pub const scripts: [(Str, [u8])] = [
   ("ana", "transaction ana\nread a@0\nwrite b by ana\nend\n"),
   ("ben", "transaction ben priority 1\nread b@0\nwrite a by ben\nend\n"),
   ("cy", "transaction cy\nwrite c by cy\ndelete long\nend\n"),
 ]
 
-// Runs a test's commands on a machine that has those scripts, and an empty database in db.
-fn with_database(scene: fn()) {
-  scenarios.run(main, autostart: false, files: scripts, () => {
+// This was written by a build that allowed odd spaces, so it has some in keys and in a name.
+const old_database: [(Str, [u8])] = embed "../test/old-database/"
+
+// Ana, Ben and Di are a knot that has a fair order, and Ivy and Jo are one that has none.
+const two_knots = """
+  transaction ana priority 7
+  read weather@0
+  write sheet Ana's draft
+  end
+  transaction ben priority 5
+  write call/mara 07:00
+  write sheet Ben's draft
+  end
+  transaction di
+  write call/mara 09:00
+  write weather rain
+  end
+  transaction cy priority 9
+  write sheet Cy's draft
+  end
+  transaction ivy priority 5
+  read call/noor@0
+  write call/noor 06:00
+  end
+  transaction jo
+  write call/noor 08:15
+  end
+  """
+
+// Together these print all that a database holds.
+pub const views: [Text] = ["show db", "preview db", "report db"]
+
+// Runs a test's commands on a simulated machine that has the real main, and these files.
+pub fn with_files(files: [(Str, [u8])], scene: fn()) {
+  scenarios.run(main, autostart: false, files: files, scene)
+}
+
+// The machine has those scripts, and an empty database in db.
+pub fn with_database(scene: fn()) {
+  with_files(scripts, () => {
     expect output_of("init db") == "The database is ready.\n"
     scene()
   })
 }
 
+// Like `with_database`, but db starts with these files.
+fn with_saved_database(files: [(Str, [u8])], scene: fn()) {
+  with_files(scripts, () => {
+    for (name, contents) in files { scenarios.write_file("db/{name}", contents) }
+    scene()
+  })
+}
+
+// Commits a long record, and leaves a cycle in the open batch. A commit then only adds to the log,
+// unless cy's script is submitted too, which deletes that record.
+pub fn with_open_cycle(scene: fn()) {
+  with_database(() => {
+    _ = output_of("submit db", "transaction setup\nwrite long {"x".repeat(600)}\nend")
+    _ = output_of("commit db")
+    _ = output_of("submit db ana")
+    _ = output_of("submit db ben")
+    scene()
+  })
+}
+
 // The command has to succeed.
-fn output_of(arguments: Str, input: Str = "") -> Text {
+pub fn output_of(arguments: Str, input: Str = "") -> Text {
   outcome = run_command(arguments, input: input)
   expect outcome.exit_code == 0 and outcome.stderr == ""
   outcome.stdout
 }
 
+// Commits that many batches to db. The long record keeps one log in use, and "Batch 1" is the
+// start of "Batch 10".
+pub fn commit_batches(count: Size) {
+  for number in 1..=count {
+    value = "x".repeat(if number == 1 { 5000 } else { 1 })
+    _ = output_of("submit db", "transaction t{number}\nwrite k{number} {value}\nend")
+    _ = output_of("commit db")
+  }
+}
+
+pub fn files_in(folder: Str) -> Map<Text, List<u8>> {
+  scenarios.main_host().edit_disk(disk => {
+    Map.of_pairs(disk.files.filter_map((path, contents) => {
+      (copy try path.strip_prefix("{folder}/"), copy contents)
+    }))
+  })
+}
+
 fn failure(exit_code: u8, message: Str) -> CommandResult {
   CommandResult { exit_code, stderr: "reorder: {message}\n" }
+}
+
+fn no_database() -> CommandResult {
+  failure(2, "there's no database there, and `init` makes one")
+}
+
+fn damaged(file: Str) -> CommandResult {
+  failure(2, "the database's file {file} is damaged or missing")
+}
+
+fn name_taken(name: Str) -> CommandResult {
+  failure(1, "the open batch has a different transaction named {name}")
+}
+
+pub fn not_in_batch(name: Str) -> CommandResult {
+  failure(1, "the open batch has no transaction named {name}")
+}
+
+fn odd_space(line_number: Int, code: Str) -> CommandResult {
+  failure(1, "line {line_number}: a name or a key can't have the odd space {code}")
+}
+
+// No command gets this far, which is checked so that no operation is left out.
+const operation_limit = 80
+
+// Runs the test once for each of the command's file operations, from the `first` on, and pauses the
+// command before that one while `interrupt` runs. It also tries letting the command finish. Returns
+// the command's result, and whether it was interrupted.
+pub fn interrupt_at_each_operation<T>(
+  command: concurrent fn() -> T,
+  interrupt: concurrent fn(Int),
+  first: Int = 1,
+) -> (T, Bool) {
+  operation = each(first..=operation_limit)
+
+  // The pause is short, since a long wait for the lock would print a notice.
+  (outcome, interruption) = sim.pause_at_file_operation(operation, 1s, command, interrupt)
+  if operation == operation_limit { expect interruption is none }
+  (outcome, interruption is not none)
+}
+
+pub fn kill_commit_at_each_operation() {
+  _ = interrupt_at_each_operation(() => run_command("commit db"), process => sim.kill(process))
 }
 
 const readme: [u8] = embed "../README.md"
@@ -67,17 +180,6 @@ test "the README's double booking is prevented as it says" with scenarios {
     expect output_of("list db booking/diner/") == "booking/diner/@0:0\n"
     expect run_command("submit db", input: bookings).exit_code == 0
     expect readme.contains("prints:\n\n{indented(output_of("commit db"))}\nNarrower")
-  })
-}
-
-// This was written by a build that allowed odd spaces, so it has some in keys and in a name.
-const old_database: [(Str, [u8])] = embed "../test/old-database/"
-
-// Like `with_database`, but db starts with these files.
-fn with_saved_database(files: [(Str, [u8])], scene: fn()) {
-  scenarios.run(main, autostart: false, files: scripts, () => {
-    for (name, contents) in files { scenarios.write_file("db/{name}", contents) }
-    scene()
   })
 }
 
@@ -181,10 +283,6 @@ test "each committed batch's report can be printed again" with scenarios {
   })
 }
 
-fn damaged(file: Str) -> CommandResult {
-  failure(2, "the database's file {file} is damaged or missing")
-}
-
 fn bytes_of(path: Str) -> List<u8> { scenarios.read_file_bytes(path) else panic("it's missing") }
 
 test "another batch's report, or four zero bytes, isn't printed as a report" with scenarios {
@@ -192,15 +290,6 @@ test "another batch's report, or four zero bytes, isn't printed as a report" wit
     scenarios.write_file("db/reports/1", each(bytes_of("db/reports/2"), List.filled(4, u8(0))))
     expect run_command("report db 1") == damaged("reports/1")
   })
-}
-
-// The long record keeps one log in use, and "Batch 1" is the start of "Batch 10".
-fn commit_batches(count: Size) {
-  for number in 1..=count {
-    value = "x".repeat(if number == 1 { 5000 } else { 1 })
-    _ = output_of("submit db", "transaction t{number}\nwrite k{number} {value}\nend")
-    _ = output_of("commit db")
-  }
 }
 
 test "whichever file takes another's place, it's named as damaged and not believed" with scenarios {
@@ -296,10 +385,6 @@ test "a step or a transaction isn't lost to a comment that ends in a lone CR" wi
     expect run_command("submit db", input: script)
       == failure(1, "line {line_number}: a line has to end with LF or CR LF")
   })
-}
-
-fn odd_space(line_number: Int, code: Str) -> CommandResult {
-  failure(1, "line {line_number}: a name or a key can't have the odd space {code}")
 }
 
 test "a no-break space that's pasted after a key doesn't make it another key" with scenarios {
@@ -435,18 +520,6 @@ test "a transaction is the same one only with the same scans, in any order" with
     _ = output_of("submit db", script_for_ana(0, "scan b/@1:2, scan a/@0:0"))
     expect output_of("commit db").starts_with("Batch 1: 0 accepted, 1 rejected.")
   })
-}
-
-fn no_database() -> CommandResult {
-  failure(2, "there's no database there, and `init` makes one")
-}
-
-fn name_taken(name: Str) -> CommandResult {
-  failure(1, "the open batch has a different transaction named {name}")
-}
-
-fn not_in_batch(name: Str) -> CommandResult {
-  failure(1, "the open batch has no transaction named {name}")
 }
 
 const three_changes = """
@@ -754,31 +827,6 @@ test "the higher standing has the last word" with scenarios {
   })
 }
 
-const two_knots = """
-  transaction ana priority 7
-  read weather@0
-  write sheet Ana's draft
-  end
-  transaction ben priority 5
-  write call/mara 07:00
-  write sheet Ben's draft
-  end
-  transaction di
-  write call/mara 09:00
-  write weather rain
-  end
-  transaction cy priority 9
-  write sheet Cy's draft
-  end
-  transaction ivy priority 5
-  read call/noor@0
-  write call/noor 06:00
-  end
-  transaction jo
-  write call/noor 08:15
-  end
-  """
-
 test "a wait that decides no record gives way, even beside a knot with no way out" with scenarios {
   with_database(() => {
     expect output_of("submit db", two_knots)
@@ -892,21 +940,8 @@ test "each failure has its message and exit code" with scenarios {
 
 test "`init` doesn't start again on top of reports that a commit would replace" with scenarios {
   files: [(Str, [u8])] = [("db/reports/1", "Day 1: two scenes were shot.")]
-  scenarios.run(main, autostart: false, files: files, () => {
+  with_files(files, () => {
     for command in ["show db", "init db"] { expect run_command(command) == damaged("head") }
-  })
-}
-
-test "a change that the disk refuses gets no receipt, and can be sent again" with scenarios {
-  with_database(() => {
-    scenarios.set_disk_fault(:full)
-    outcome = run_command("submit db ana")
-    expect outcome.exit_code == 2 and outcome.stdout == ""
-    expect outcome.stderr.ends_with(", so the change may or may not have been saved\n")
-
-    scenarios.set_disk_fault(:ok)
-    expect output_of("submit db ana") == "ana is in batch 1.\n"
-    expect output_of("commit db").starts_with("Batch 1: 1 accepted, 0 rejected.")
   })
 }
 
@@ -1015,304 +1050,6 @@ test "a long history matches too, and has long cycles, stale reads and retries" 
     expect printed.contains("is stale: it scanned") and printed.contains(") scanned ")
     for part in ["Batch 50", "+ 2 past rejections", "(first-come would reject it)"] {
       expect printed.contains(part)
-    }
-  })
-}
-
-// Together these print all that a database holds.
-const views: [Text] = ["show db", "preview db", "report db"]
-
-// Commits a long record, and leaves a cycle in the open batch. A commit then only adds to the log,
-// unless cy's script is submitted too, which deletes that record.
-fn with_open_cycle(scene: fn()) {
-  with_database(() => {
-    _ = output_of("submit db", "transaction setup\nwrite long {"x".repeat(600)}\nend")
-    _ = output_of("commit db")
-    _ = output_of("submit db ana")
-    _ = output_of("submit db ben")
-    scene()
-  })
-}
-
-fn log_in_use() -> Text {
-  if scenarios.read_file_bytes("db/log.0") is none { "log.1" } else { "log.0" }
-}
-
-test "the crash tests below reach both ways of saving a commit" with scenarios {
-  deletes_long_record = each(false, true)
-  with_open_cycle(() => {
-    if deletes_long_record { _ = output_of("submit db cy") }
-    before = log_in_use()
-    _ = output_of("commit db")
-    expect (log_in_use() != before) == deletes_long_record
-  })
-}
-
-test "whatever fails, `init` makes a whole database or none" with scenarios {
-  scenarios.run(main, autostart: false, () => check_all_or_nothing("init db", reads: views))
-}
-
-test "whatever fails, the first script is submitted or it isn't" with scenarios {
-  with_database(() => check_all_or_nothing("submit db ana", reads: views))
-}
-
-test "whatever fails, a later script is submitted or it isn't" with scenarios {
-  with_open_cycle(() => check_all_or_nothing("submit db cy", reads: views))
-}
-
-test "whatever fails, a commit that adds to the log is all or nothing" with scenarios {
-  with_open_cycle(() => check_all_or_nothing("commit db", reads: views))
-}
-
-test "whatever fails, a commit that starts a new log is all or nothing" with scenarios {
-  with_open_cycle(() => {
-    _ = output_of("submit db cy")
-    check_all_or_nothing("commit db", reads: views)
-  })
-}
-
-test "whatever fails, a withdrawal takes out everyone it names or nobody" with scenarios {
-  with_open_cycle(() => {
-    _ = output_of("submit db cy")
-    check_all_or_nothing("withdraw db ben cy", reads: views)
-  })
-}
-
-table Concurrent | arguments: Str {
-  init           | "init db"
-  submit_again   | "submit db ana"
-  submit_new     | "submit db cy"
-  withdraw       | "withdraw db ben"
-  commit         | "commit db"
-  preview        | "preview db"
-  report         | "report db"
-}
-
-// No command gets this far, which is checked so that no operation is left out.
-const operation_limit = 80
-
-// Runs the test once for each of the command's file operations, from the `first` on, and pauses the
-// command before that one while `interrupt` runs. It also tries letting the command finish. Returns
-// the command's result, and whether it was interrupted.
-fn interrupt_at_each_operation<T>(
-  command: concurrent fn() -> T,
-  interrupt: concurrent fn(Int),
-  first: Int = 1,
-) -> (T, Bool) {
-  operation = each(first..=operation_limit)
-
-  // The pause is short, since a long wait for the lock would print a notice.
-  (outcome, interruption) = sim.pause_at_file_operation(operation, 1s, command, interrupt)
-  if operation == operation_limit { expect interruption is none }
-  (outcome, interruption is not none)
-}
-
-fn kill_commit_at_each_operation() {
-  _ = interrupt_at_each_operation(() => run_command("commit db"), process => sim.kill(process))
-}
-
-test "a commit that's killed at any point can't bring back a later withdrawal" with scenarios {
-  with_open_cycle(() => {
-    kill_commit_at_each_operation()
-    withdrawal = run_command("withdraw db ben")
-    scenarios.power_loss()
-    _ = output_of("commit db")
-    if withdrawal.exit_code == 0 {
-      expect output_of("show db a b") == "a@0\nb@2 by ana\n"
-      expect not output_of("report db 2").contains("ben")
-    } else {
-      expect withdrawal == not_in_batch("ben")
-      expect output_of("show db a b") == "a@2 by ben\nb@0\n"
-    }
-  })
-}
-
-test "two commands at once act as if one ran after the other" (
-  first: Concurrent,
-  second: Concurrent,
-) with scenarios {
-  with_open_cycle(() => check_concurrent(first.arguments, second.arguments, reads: views))
-}
-
-test "a command that runs while the log is being replaced acts as if it took turns" with scenarios {
-  other = each(Concurrent.all).arguments
-  (first, second) = each((other, "commit db"), ("commit db", other))
-  with_open_cycle(() => {
-    _ = output_of("submit db cy")
-    check_concurrent(first, second, reads: views)
-  })
-}
-
-test "a reader that's overtaken by two commits doesn't take them for damage" with scenarios {
-  with_database(() => {
-    commit_batches(1)
-    (shown, _) = interrupt_at_each_operation(
-      () => output_of("show db c"),
-      _ => for _ in 0..2 {
-        _ = output_of("submit db cy")
-        _ = output_of("commit db")
-      },
-    )
-
-    expect shown is "c@0\n" | "c@2 by cy\n" | "c@3 by cy\n"
-  })
-}
-
-test "`list` shows all its groups as of one moment, even beside a commit" with scenarios {
-  (first, second) = each(("list db a/ b/", "commit db"), ("commit db", "list db a/ b/"))
-  with_database(() => {
-    _ = output_of("submit db", "transaction ana\nscan a/@0:0\nwrite a/1 v\nwrite b/1 v\nend")
-    check_concurrent(first, second, reads: views)
-  })
-}
-
-// A slow `init` mustn't put an empty database over one that someone else has made and used since.
-test "directors who each init, submit and commit at once lose nothing" with scenarios {
-  scenarios.run(main, autostart: false, () => {
-    receipts = simulate(only: [], () => tasks.map(["ana", "ben", "cy"], name => {
-      _ = output_of("init db")
-      receipt = output_of("submit db", "transaction {name}\nwrite {name} done\nend")
-      _ = output_of("commit db")
-      receipt
-    }))
-
-    // Each record's version is the batch that its receipt named.
-    expect output_of("show db")
-      == receipts.join("").replace(" is in batch ", "@").replace(".\n", " done\n")
-  })
-}
-
-fn rename(from: Path, to: Path) {
-  scenarios.main_host().run_function(() => io.rename(from, to))
-}
-
-fn symlink(target: Path, at: Path) {
-  scenarios.main_host().run_function(() => file_details.make_symlink(target, at))
-}
-
-fn files_in(folder: Str) -> Map<Text, List<u8>> {
-  scenarios.main_host().edit_disk(disk => {
-    Map.of_pairs(disk.files.filter_map((path, contents) => {
-      (copy try path.strip_prefix("{folder}/"), copy contents)
-    }))
-  })
-}
-
-// Commits a long record, and leaves ana in the open batch. With a `step` that deletes that record,
-// the next commit starts a new log.
-fn make_day(folder: Str, day: Str, step: Str) {
-  _ = output_of("init {folder}")
-  _ = output_of("submit {folder}", "transaction {day}\nwrite long/1 {day.repeat(100)}\nend")
-  _ = output_of("commit {folder}")
-  _ = output_of("submit {folder}", "transaction ana\nwrite {day} v\n{step}\nend")
-}
-
-const every_command: [(Str, Str)] = [
-  ("init DB", ""),
-  ("submit DB cy", ""),
-  ("withdraw DB ana", ""),
-  ("preview DB", ""),
-  ("commit DB", ""),
-  ("commit DB", "delete long/1"),
-  ("report DB", ""),
-  ("show DB", ""),
-  ("list DB long/", ""),
-]
-
-// The twin shows what the command does when it's left alone. The first file operation is the one
-// that finds the database, so it's the earliest that the command could know which is meant.
-test "whenever its folder is replaced, a command keeps to the database it began on" with scenarios {
-  (command, step) = each(every_command)
-  is_link = each(false, true)
-  scenarios.run(main, autostart: false, files: scripts, () => {
-    for folder in ["monday", "twin"] { make_day(folder, "monday", step) }
-    make_day("tuesday", "tuesday", "")
-    untouched = files_in("tuesday")
-    expected = output_of(command.replace("DB", "twin"))
-
-    if is_link { symlink("monday", "db") } else { rename("monday", "db") }
-    (printed, was_replaced) = interrupt_at_each_operation(
-      () => output_of(command.replace("DB", "db")),
-      _ => {
-        rename("db", if is_link { "old-link" } else { "monday" })
-        if is_link { symlink("tuesday", "db") } else { rename("tuesday", "db") }
-      },
-      first: 2,
-    )
-
-    if not was_replaced { return }
-    expect printed == expected and files_in("monday") == files_in("twin")
-    expect files_in(if is_link { "tuesday" } else { "db" }) == untouched
-  })
-}
-
-test "whenever its empty folder is replaced, `init` leaves the other database alone"
-    with scenarios {
-  scenarios.run(main, autostart: false, files: [("db/stranger", "a file")], () => {
-    make_day("tuesday", "tuesday", "")
-    untouched = files_in("tuesday")
-    (_, was_replaced) = interrupt_at_each_operation(
-      () => output_of("init db"),
-      _ => {
-        rename("db", "monday")
-        rename("tuesday", "db")
-      },
-    )
-
-    if was_replaced { expect files_in("db") == untouched }
-  })
-}
-
-// Its reads are of the database that it was run on.
-test "a script that's slow to arrive joins the database that `submit` began on" with scenarios {
-  with_database(() => {
-    process = start_command("submit db")
-    process.type_text("transaction ana\n")
-    scenarios.wait(1s)
-    rename("db", "monday")
-    _ = output_of("init db")
-    process.type_text("end\n")
-    process.close_input()
-    expect process.wait_for_exit(1m) == 0
-    expect output_of("preview monday").ends_with("  1. ana\n")
-    expect output_of("commit db") == "Batch 1 is empty, so there's nothing to commit.\n"
-  })
-}
-
-test "`submit` can be started before the `init` that its script waits for" with scenarios {
-  scenarios.run(main, autostart: false, () => {
-    process = start_command("submit db")
-    scenarios.wait(1s)
-    _ = output_of("init db")
-    process.type_text("transaction ana\nend\n")
-    process.close_input()
-    expect process.wait_for_exit(1m) == 0 and process.stdout() == "ana is in batch 1.\n"
-  })
-}
-
-fn copy_by_hard_links(from: Path, to: Path) {
-  scenarios.main_host().run_function(() => {
-    io.make_folders("{to}/reports")
-    for name in io.list_names(from).filter(name => name != "reports") {
-      file_details.make_hard_link("{from}/{name}", "{to}/{name}")
-    }
-
-    for name in io.list_names("{from}/reports") {
-      file_details.make_hard_link("{from}/reports/{name}", "{to}/reports/{name}")
-    }
-  })
-}
-
-// The copy shares whatever the killed commit left, such as its report or a longer log.
-test "a hard-linked copy goes its own way, wherever the last commit was killed" with scenarios {
-  with_open_cycle(() => {
-    kill_commit_at_each_operation()
-    copy_by_hard_links("db", "trial")
-    for (folder, other) in [("db", "trial"), ("trial", "db")] {
-      before = views.map(view => output_of(view.replace("db", other)))
-      _ = output_of("submit {folder}", "transaction {folder}\nwrite {folder} v\nend")
-      expect output_of("commit {folder}").contains(". {folder}\n")
-      expect views.map(view => output_of(view.replace("db", other))) == before
     }
   })
 }
