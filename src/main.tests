@@ -1,9 +1,6 @@
 // These tests run the real main on a simulated machine.
-import random { Rng }
 import sim
 import server/scenarios { CommandResult, run_command, start_command }
-import ./histories { Step }
-import ./model { Model }
 
 pub const scripts: [(Str, [u8])] = [
   ("ana", "transaction ana\nread a@0\nwrite b by ana\nend\n"),
@@ -12,7 +9,7 @@ pub const scripts: [(Str, [u8])] = [
 ]
 
 // This was written by a build that allowed odd spaces, so it has some in keys and in a name.
-const old_database: [(Str, [u8])] = embed "../test/old-database/"
+pub const old_database: [(Str, [u8])] = embed "../test/old-database/"
 
 // Ana, Ben and Di are a knot that has a fair order, and Ivy and Jo are one that has none.
 const two_knots = """
@@ -57,7 +54,7 @@ pub fn with_database(scene: fn()) {
 }
 
 // Like `with_database`, but db starts with these files.
-fn with_saved_database(files: [(Str, [u8])], scene: fn()) {
+pub fn with_saved_database(files: [(Str, [u8])], scene: fn()) {
   with_files(scripts, () => {
     for (name, contents) in files { scenarios.write_file("db/{name}", contents) }
     scene()
@@ -101,7 +98,7 @@ pub fn files_in(folder: Str) -> Map<Text, List<u8>> {
   })
 }
 
-fn failure(exit_code: u8, message: Str) -> CommandResult {
+pub fn failure(exit_code: u8, message: Str) -> CommandResult {
   CommandResult { exit_code, stderr: "reorder: {message}\n" }
 }
 
@@ -109,11 +106,11 @@ fn no_database() -> CommandResult {
   failure(2, "there's no database there, and `init` makes one")
 }
 
-fn damaged(file: Str) -> CommandResult {
+pub fn damaged(file: Str) -> CommandResult {
   failure(2, "the database's file {file} is damaged or missing")
 }
 
-fn name_taken(name: Str) -> CommandResult {
+pub fn name_taken(name: Str) -> CommandResult {
   failure(1, "the open batch has a different transaction named {name}")
 }
 
@@ -121,7 +118,7 @@ pub fn not_in_batch(name: Str) -> CommandResult {
   failure(1, "the open batch has no transaction named {name}")
 }
 
-fn odd_space(line_number: Int, code: Str) -> CommandResult {
+pub fn odd_space(line_number: Int, code: Str) -> CommandResult {
   failure(1, "line {line_number}: a name or a key can't have the odd space {code}")
 }
 
@@ -180,35 +177,6 @@ test "the README's double booking is prevented as it says" with scenarios {
     expect output_of("list db booking/diner/") == "booking/diner/@0:0\n"
     expect run_command("submit db", input: bookings).exit_code == 0
     expect readme.contains("prints:\n\n{indented(output_of("commit db"))}\nNarrower")
-  })
-}
-
-test "a database from an earlier build opens, with its reports and its open batch" with scenarios {
-  with_saved_database(old_database, () => {
-    expect output_of("show db")
-      == "scene/12@1 09:00 on the rooftop\nscene/12\u{a0}07:00@2 on the rooftop\n"
-    expect output_of("report db 1").starts_with("Batch 1: 1 accepted, 0 rejected.")
-    expect output_of("report db 2").starts_with("Batch 2: 1 accepted, 1 rejected.")
-    expect output_of("commit db") == """
-      Batch 3: 1 accepted, 1 rejected. First-come validation would accept 1.
-
-      Order:
-        1. ben
-
-      Rejected:
-        cy\u{a0} would close a cycle: cy\u{a0} -> ben -> cy\u{a0}
-          cy\u{a0} (priority 0) read cast/mara, which ben writes
-          ben (priority 0 + 1 past rejection) read scene/12, which cy\u{a0} writes
-
-      """
-  })
-}
-
-test "an earlier build's records can be listed and scanned at once" with scenarios {
-  with_saved_database(old_database, () => {
-    expect output_of("list db scene/").starts_with("scene/@2:2\n  scene/12@1 09:00 on the rooftop")
-    _ = output_of("submit db", "transaction di\nscan scene/@2:2\nscan cast/@0:0\nend")
-    expect output_of("commit db").contains("  1. di (first-come would reject it)\n  2. ben\n")
   })
 }
 
@@ -280,87 +248,6 @@ test "each committed batch's report can be printed again" with scenarios {
 
     scenarios.write_file("db/reports/1", second)
     expect run_command("report db 1") == damaged("reports/1")
-  })
-}
-
-fn bytes_of(path: Str) -> List<u8> { scenarios.read_file_bytes(path) else panic("it's missing") }
-
-test "another batch's report, or four zero bytes, isn't printed as a report" with scenarios {
-  with_saved_database(old_database, () => {
-    scenarios.write_file("db/reports/1", each(bytes_of("db/reports/2"), List.filled(4, u8(0))))
-    expect run_command("report db 1") == damaged("reports/1")
-  })
-}
-
-test "whichever file takes another's place, it's named as damaged and not believed" with scenarios {
-  with_database(() => {
-    commit_batches(11)
-    files = files_in("db")
-    expect files.size == 13
-    stand_ins = files.values() + List.filled_by(9, size => List.filled(size, u8(0)))
-    for name, intact in files {
-      for contents in stand_ins {
-        if contents == intact { continue }
-        scenarios.write_file("db/{name}", contents)
-        expect run_command("report db {name.strip_prefix("reports/") else ""}") == damaged(name)
-      }
-
-      scenarios.write_file("db/{name}", intact)
-    }
-  })
-}
-
-fn old_head(report_number: Int) -> CommandResult {
-  failure(2, "the database is damaged, since its head is older than reports/{report_number}")
-}
-
-test "the head from two commits ago doesn't bring back the old schedule" with scenarios {
-  with_database(() => {
-    commit_batches(1)
-    head = bytes_of("db/head")
-    for name in ["ana", "ben"] {
-      _ = output_of("submit db {name}")
-      _ = output_of("commit db")
-    }
-
-    scenarios.write_file("db/head", head)
-    expect run_command("show db") == old_head(3)
-  })
-}
-
-// The history goes through both logs, so some of the heads name one that has gone or been replaced.
-test "no command uses or changes a database whose head is two or more commits old" with scenarios {
-  command = each(
-    "submit db cy",
-    "withdraw db ana",
-    "preview db",
-    "commit db",
-    "report db 1",
-    "report db",
-    "show db",
-    "list db a/",
-  )
-  with_database(() => {
-    var heads: List<(Int, List<u8>)> = [(0, bytes_of("db/head"))]
-    for number in 1..=12 {
-      value = "x".repeat(if number % 4 == 1 { 1000 } else { 1 })
-      _ = output_of("submit db", "transaction ana\nwrite a {value}\nend")
-      heads.push((number - 1, bytes_of("db/head")))
-      _ = output_of("commit db")
-      heads.push((number, bytes_of("db/head")))
-
-      for (committed, head) in heads.filter(((committed, _)) => committed <= number - 2) {
-        scenarios.write_file("db/head", head)
-        before = files_in("db")
-        expect [old_head(committed + 2), damaged("log.0"), damaged("log.1")].has(
-          run_command(command)
-        )
-        expect output_of("init db") == "The database is ready.\n"
-        expect files_in("db") == before
-      }
-
-      scenarios.write_file("db/head", heads[heads.size - 1].1)
-    }
   })
 }
 
@@ -908,19 +795,6 @@ test "pasted Hebrew and Arabic keep their marks of direction, but only in values
   })
 }
 
-// Before standing gave the last word, a build committed ana (priority 5) and then di, who both
-// write call/mara. It left the same two in the open batch.
-const old_order: [(Str, [u8])] = embed "../test/old-order/"
-
-test "an earlier batch keeps its order, and an open one is committed by standing" with scenarios {
-  with_saved_database(old_order, () => {
-    expect output_of("show db") == "call/mara@1 09:00\n"
-    expect output_of("commit db").ends_with("Order:\n  1. di\n  2. ana\n")
-    expect output_of("show db") == "call/mara@2 06:00\n"
-    expect output_of("report db 1").ends_with("Order:\n  1. ana\n  2. di\n")
-  })
-}
-
 test "each failure has its message and exit code" with scenarios {
   with_database(() => {
     expect run_command("show db a@1")
@@ -935,121 +809,5 @@ test "each failure has its message and exit code" with scenarios {
 
     scenarios.write_file("db/head", "scribble")
     expect run_command("show db") == damaged("head")
-  })
-}
-
-test "`init` doesn't start again on top of reports that a commit would replace" with scenarios {
-  files: [(Str, [u8])] = [("db/reports/1", "Day 1: two scenes were shot.")]
-  with_files(files, () => {
-    for command in ["show db", "init db"] { expect run_command(command) == damaged("head") }
-  })
-}
-
-// Takes the step in both the program and the model. `reports` has what each commit printed.
-fn take_step(edit rng: Rng, edit model: Model, edit reports: List<Text>, step: Step) {
-  number = model.past.size + 1
-  match step {
-    :submit(requests) => {
-      receipts = requests.map(request => "{request.name} is in batch {number}.\n")
-      expected = match model.submit(requests) {
-        some(name) => name_taken(name)
-        none => CommandResult { stdout: receipts.join("") }
-      }
-
-      text = histories.script_text(edit rng, requests)
-      expect run_command("submit db", input: text) == expected
-    }
-    :submit_cut_short(requests) => {
-      text = histories.script_text(edit rng, requests) + "transaction cut"
-      expect run_command("submit db", input: text)
-        == failure(1, "line {text.lines().size}: this transaction has no `end`")
-    }
-    :submit_pasted(requests) => {
-      text = histories.script_text(edit rng, requests) + "transaction pasted\ndelete a\u{a0}\nend"
-      expect run_command("submit db", input: text) == odd_space(text.lines().size - 1, "U+00A0")
-    }
-    :withdraw(names) => {
-      var receipts = List<Text>()
-      for name in names {
-        _ = receipts.push_unique("{name} is withdrawn from batch {number}.\n")
-      }
-
-      expected = match model.withdraw(names) {
-        some(name) => not_in_batch(name)
-        none => CommandResult { stdout: receipts.join("") }
-      }
-
-      expect run_command("withdraw db {names.join(" ")}") == expected
-    }
-    :preview =>
-      model.expect_report("Batch {number}, if it's committed now", output_of("preview db"))
-    :commit if model.open.is_empty() => {
-      expect output_of("commit db") == "Batch {number} is empty, so there's nothing to commit.\n"
-    }
-    :commit => {
-      printed = output_of("commit db")
-      model.expect_report("Batch {number}", printed)
-      model.commit()
-      reports.push(printed)
-    }
-    :init => { expect output_of("init db") == "The database is ready.\n" }
-    :power_cut => scenarios.power_loss()
-  }
-}
-
-fn listing(model: Model, keys: [Text]) -> Text {
-  lines = keys.map(key => match model.record(key) {
-    some((version, value)) => "{key}@{version} {value}\n"
-    none => "{key}@0\n"
-  })
-
-  lines.join("")
-}
-
-// `listed` has the records that were printed under each stamp so far, which must never differ.
-fn expect_groups(model: Model, edit listed: Map<Text, Text>) {
-  var expected = ""
-  for group in histories.groups {
-    heading = "{group}@{model.stamp(group)}\n"
-    records = model.keys_in(group).map(key => "  {listing(model, [key])}").join("")
-    expect listed.get_or_insert(heading, records) == records
-    expected.add(heading + records)
-  }
-
-  expect output_of("list db {histories.groups.join(" ")}") == expected
-}
-
-// Returns all that its commits printed.
-fn follow_history(seed: u32, step_count: Size) -> Text {
-  var rng = random.new(seed), model = Model.new(), reports = List<Text>()
-  var listed = Map<Text, Text>()
-  for _ in 0..step_count {
-    step = histories.next_step(edit rng, model)
-    take_step(edit rng, edit model, edit reports, step)
-    existing = histories.keys.filter(key => model.record(key) is not none)
-    expect output_of("show db") == listing(model, existing.sorted())
-    if step is :commit { expect_groups(model, edit listed) }
-  }
-
-  take_step(edit rng, edit model, edit reports, :commit)
-  expect output_of("show db {histories.keys.join(" ")}") == listing(model, histories.keys)
-  for at, printed in reports { expect output_of("report db {at + 1}") == printed }
-  reports.join("")
-}
-
-test "the commands match the model through a drawn history" (seed: u32) with scenarios {
-  with_database(() => { _ = follow_history(seed, 50) })
-}
-
-// This also shows that the draws aren't so tame that the model has nothing to catch.
-test "a long history matches too, and has long cycles, stale reads and retries" with scenarios {
-  with_database(() => {
-    printed = follow_history(each(1, 2, 3), 500)
-    expect printed.lines().any(line => line.count(" -> ") >= 5)
-    expect printed.lines().any(line => line.contains("is stale") and line.ends_with("@0"))
-    expect printed.contains("is stale: it scanned") and printed.contains(") scanned ")
-    for part in ["Batch 50", "+ 2 past rejections", "(first-come would reject it)"] {
-      expect printed.contains(part)
-    }
   })
 }
