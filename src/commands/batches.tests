@@ -1,6 +1,6 @@
 // Submitting, previewing, committing and reporting, and how each is refused.
 import server/scenarios { run_command, start_command }
-import ../main { damaged, failure, name_taken, no_database, output_of, with_database }
+import ../main { damaged, failure, name_taken, no_database, output_of, with_database, with_files }
 
 fn script_for_ana(priority: Int, steps: Str) -> Text {
   "transaction ana priority {priority}\n{steps.replace(", ", "\n")}\nend"
@@ -141,5 +141,75 @@ test "each failure has its message and exit code" with scenarios {
 
     scenarios.write_file("db/head", "scribble")
     expect run_command("show db") == damaged("head")
+  })
+}
+
+const ring_of_three = """
+  # Each of the three relies on what another changes.\r
+  transaction ana\r
+  \tread scene/12@0\r
+  \twrite cast/mara called at 08:30\r
+  end\r
+  \r
+  transaction ben\r
+    read cast/mara@0\r
+    write location/diner open until  16:00 # ask for Sal\t\r
+  end\r
+  transaction cy\r
+    read location/diner@0\r
+    write scene/12 17:00 in the diner\r
+  end\r
+
+  """
+
+test "the loser of a cycle tries again, and wins the next one" with scenarios {
+  first_report = """
+    Batch 1: 2 accepted, 1 rejected. First-come validation would accept 2.
+
+    Order:
+      1. ben (first-come would reject it)
+      2. ana
+
+    Rejected:
+      cy would close a cycle: cy -> ben -> ana -> cy
+        cy (priority 0) read location/diner, which ben writes
+        ben (priority 0) read cast/mara, which ana writes
+        ana (priority 0) read scene/12, which cy writes
+
+    """
+
+  with_files([("changes.txt", ring_of_three)], () => {
+    expect output_of("init shoot/tuesday") == "The database is ready.\n"
+    expect output_of("submit shoot/tuesday changes.txt")
+      == "ana is in batch 1.\nben is in batch 1.\ncy is in batch 1.\n"
+    expect output_of("commit shoot/tuesday") == first_report
+
+    di_steps = "read scene/12@0\ndelete location/diner\nend\n"
+    retry = "transaction cy\nread location/diner@1\nwrite scene/12 15:00 in the diner\nend\n"
+    expect output_of("submit shoot/tuesday", "transaction di\n{di_steps}{retry}")
+      == "di is in batch 2.\ncy is in batch 2.\n"
+
+    refused = "transaction eli\nwrite weather rain\nend\ntransaction di priority 3\n{di_steps}"
+    expect run_command("submit shoot/tuesday", input: refused) == name_taken("di")
+    expect output_of("commit shoot/tuesday") == """
+      Batch 2: 1 accepted, 1 rejected. First-come validation would accept 1.
+
+      Order:
+        1. cy (first-come would reject it)
+
+      Rejected:
+        di would close a cycle: di -> cy -> di
+          di (priority 0) read scene/12, which cy writes
+          cy (priority 0 + 1 past rejection) read location/diner, which di writes
+
+      """
+    expect output_of("report shoot/tuesday/. 1") == first_report
+    expect output_of("show shoot/tuesday scene/12 weather location/diner cast/") == """
+      scene/12@2 15:00 in the diner
+      weather@0
+      location/diner@1 open until  16:00 # ask for Sal
+      cast/@0
+
+      """
   })
 }
