@@ -1,20 +1,60 @@
 # reorder
 
-An optimistic storage engine that collects transactions into batches, and chooses each batch's order
-to save those that first-come validation would reject. Readers go ahead of whoever overwrites what
-they read. Where that makes a cycle, priority and past rejections decide who loses.
+`reorder` is a small database for records that many people change at once, such as tomorrow's
+shooting schedule on a film. Each person submits a *transaction*, which says what they read and what
+they want to write. Taking those as they come would reject anyone whose read had just been
+overwritten. `reorder` collects them into a *batch* instead, and puts readers ahead of whoever
+overwrites what they read. Where that makes a cycle, someone has to lose, and the report says who
+and why.
 
 ## Running it
 
-`stet build -o reorder` builds it. Here five assistant directors change tomorrow's schedule:
+From the top of this project, build the program, make a database and load a schedule:
 
+    stet build -o reorder
     ./reorder init data
     ./reorder submit data examples/schedule.txt
     ./reorder commit data
+
+Each record now has *version* 1, the number of the batch that last wrote it. A record that doesn't
+exist has version 0. Five assistant directors look up what they need with `./reorder show data`, and
+write the transactions in examples/changes.txt:
+
+    # The assistant directors' changes, in the order that they arrive.
+    transaction ana-diner-closes
+      read location/diner@1
+      write location/diner open until 16:00
+    end
+
+    transaction ben-scene-14-earlier
+      read location/diner@1
+      read scene/14@1
+      write scene/14 13:00 in the diner
+    end
+
+    # These two each rely on what the other changes.
+    transaction cy-mara-later
+      read scene/12@1
+      write cast/mara called at 08:30
+    end
+
+    transaction di-scene-12-earlier priority 1
+      read cast/mara@1
+      write scene/12 08:00 on the rooftop
+    end
+
+    # Eli looked before the rooftop was booked.
+    transaction eli-books-rooftop
+      read location/rooftop@0
+      write location/rooftop open from 10:00
+    end
+
+Submit them, and commit the batch:
+
     ./reorder submit data examples/changes.txt
     ./reorder commit data
 
-The second commit prints:
+The commit prints:
 
     Batch 2: 3 accepted, 2 rejected. First-come validation would accept 2.
 
@@ -29,83 +69,73 @@ The second commit prints:
         di-scene-12-earlier (priority 1) read cast/mara, which cy-mara-later writes
       eli-books-rooftop is stale: it read location/rooftop@0, which is now location/rooftop@1
 
+Ben goes ahead of Ana, so what he read about the diner is still true. Cy and Di can't both go first,
+and Di has the higher priority. Eli's read is *stale*, since the record has another version now. To
+try again, Cy and Eli read the records afresh and submit under the same names.
+
+## Commands
+
 | Command | What it does |
 |-|-|
 | `init DATABASE` | Makes an empty database in that folder, unless there's one already |
 | `submit DATABASE [SCRIPT]` | Adds the transactions in a file, or in standard input, to the open batch |
 | `withdraw DATABASE NAMES...` | Takes those transactions out of the open batch, or none if any isn't in it |
 | `preview DATABASE` | Prints what a commit would do now |
-| `commit DATABASE` | Orders the open batch, commits it durably and prints the outcome |
-| `report DATABASE [BATCH]` | Prints the outcome of that batch again, or of the latest |
+| `commit DATABASE` | Orders the open batch, commits it durably and prints the report |
+| `report DATABASE [BATCH]` | Prints the report on that batch again, or on the latest |
 | `show DATABASE [KEYS...]` | Prints those records, or all of them, as `KEY@VERSION VALUE` |
 | `list DATABASE GROUPS...` | Prints each group as `GROUP@STAMP`, and then its records, all as of one moment |
 
-A withdrawn transaction gets no verdict, and its name keeps its count of past rejections. The name may
-be submitted again, with any contents, as the latest arrival. Put `--` before names or groups that
-start with a dash.
+Commands may run at the same time. Put `--` before an argument that starts with a dash. The exit
+code is 0 for success, even if a commit rejects someone, 1 for a request that's refused, 2 for a
+wrong command line or a problem with a file, and 3 if the command was carried out but its output was
+lost.
 
-Commands may run at the same time on one machine. On a network share, the lock may not keep out
-other machines. The exit code is 0 for success, even if a commit rejects someone, 1 for a request
-that's refused, 2 for a wrong command line or a problem with a file, and 3 if the command was carried
-out but its output was lost.
+## Transactions
 
-## Scripts
+A transaction begins with `transaction NAME` or `transaction NAME priority NUMBER`, and finishes
+with `end`. Each line between is `read KEY@VERSION`, `scan GROUP@STAMP`, `write KEY VALUE` or
+`delete KEY`. A file of transactions is a *script*. Names and keys are single words, and a value is
+the rest of its line. A line that begins with `#` is a comment.
 
-    # Lines like this one are comments.
-    transaction ana-rooftop priority 2
-      read location/rooftop@1
-      scan booking/rooftop/@3:2
-      write scene/12 06:00 on the rooftop
-      delete scene/13
-    end
+A transaction's *standing* is its priority, which is 0 if it's left out, plus the times that its
+name has been rejected since it was last accepted. Transactions are admitted from the highest
+standing down, with ties in order of arrival, and one that would close a cycle with those already
+admitted is rejected.
 
-Names and keys are single words, and a value is the rest of its line. The priority is 0 if it's left
-out. A `read` gives the version that `show` printed, which is the number of the batch that last wrote
-the record, or 0 if there's no such record. If that's no longer its version, the read is stale.
-
-A script is refused if a name or a key has an *odd space*, as pasted text may. That's any Unicode
-white space but a space or a tab, or U+200B, U+2060 or U+FEFF. The message gives the line's number and
-the character's code. The exact key of a record that exists when the script is submitted is let
-through, so that the record can still be read, written and deleted. A scanned group, like a name, can
-never have one.
-
-A value may have the marks of direction U+200E, U+200F and U+061C anywhere, as pasted Hebrew or Arabic
-does, and `show` and `list` print them unchanged. They're refused in names, keys and groups, and the
-other characters that change the direction of text, such as U+202E, are refused in values too.
-
-A transaction's *standing* is its priority plus the times that its name has been rejected since it
-was last accepted. Transactions are admitted from the highest standing down, with ties in order of
-arrival, and one that would close a cycle with those already admitted is rejected. To try again, read
-the records afresh and submit under the same name.
-
-## The last word
-
-When accepted transactions write or delete the same record, the one of lower standing goes earlier, so
-the higher standing has the last word. If Ana sets `call/mara` to 06:00 with priority 5, and Di then
-sets it to 09:00 with priority 0, both are accepted and it's 06:00. Each place in the order goes to the
-earliest arrival that has nobody left to wait for. Equal standings add no wait, so between them the
-later in the order has the last word, and that isn't always the later to arrive.
-
-**Reads and scans come first.** If Ana had also read `call/mara`, or anything else that Di writes, she
-would have to go ahead of Di for that read to be true. Both are still accepted, and Di's 09:00 stands.
-The same can happen by way of other transactions. Those who would all wait for each other are a *knot*.
-If a knot has an order that keeps its reads and scans true and leaves each of its records to a writer of
-the highest standing, it gets such an order. NOTES.md says whose wait gives way. The report's order
-always shows who wrote last.
+When accepted transactions write or delete the same record, the higher standing goes later, and so
+has the *last word*. But reads and scans come first. If Ana has read a record that Di writes, Ana
+goes ahead of Di, even if that gives Di the last word. Where standings and reads pull against each
+other, so that each of several would have to go after the rest, they are a *knot*. A knot gets a
+*fair* order whenever it has one, which keeps its reads and scans true and leaves each of its
+records to a writer of the highest standing. NOTES.md has the exact rules.
 
 ## Groups
 
-A *group* is written like a key and ends with `/`. It holds every record whose key begins with it, at
-any depth. Its *stamp* is `VERSION:COUNT`: the highest version among its records, and how many they
-are, or `0:0` if it's empty. `read`, `write`, `delete` and `show` always mean one record, even if its
-key ends with `/`.
+A *group* is written like a key and ends with `/`. It holds every record whose key begins with it.
+Its *stamp* is `VERSION:COUNT`, the highest version among its records and how many they are, or
+`0:0` if it's empty. A `scan` gives the stamp that `list` printed, and relies on the whole group as
+a `read` does on one record, so it's stale if the stamp has changed. That prevents a double booking,
+as in examples/bookings.txt:
 
-A `scan` gives the stamp that `list` printed, and relies on the whole group as a `read` does on one
-record. It's stale if the stamp is different at the commit. Otherwise the transaction has to precede
-every other that writes or deletes a key in the group. It may write there itself.
+    # Ana and Ben each listed the diner's bookings, and found 14:00 free.
+    transaction ana
+      scan booking/diner/@0:0
+      write booking/diner/14/scene-20 the proposal
+    end
 
-That prevents a double booking. Here `list` prints `booking/diner/@0:0`, so Ana and Ben both find the
-diner free. Each scans that group, and books 14:00:
+    transaction ben
+      scan booking/diner/@0:0
+      write booking/diner/14/scene-21 the robbery
+    end
+
+    # Cy relies on 16:00 alone.
+    transaction cy
+      scan booking/diner/16/@0:0
+      write booking/diner/16/scene-22 the getaway
+    end
+
+Try it in a new database:
 
     ./reorder init diner
     ./reorder list diner booking/diner/
@@ -125,132 +155,99 @@ The commit prints:
         ben (priority 0) scanned booking/diner/, where ana writes booking/diner/14/scene-20
         ana (priority 0) scanned booking/diner/, where ben writes booking/diner/14/scene-21
 
-Narrower groups cost fewer rejections. A batch accepts at most one of those who scan a group and write
-in it, so Ben would have lost whichever hour he booked. Cy scanned just `booking/diner/16/`, and gets
-16:00.
+Narrower groups cost fewer rejections. A batch accepts at most one of those who scan a group and
+write in it, so Ben would have lost whichever hour he booked.
 
-## Backups
+## Limits
 
-A command keeps to the folder that it began on. If that's renamed meanwhile, or a link to it is
-repointed, the command finishes there, and whatever has taken the name is untouched. **Don't replace
-the files inside a folder while a command runs,** since it can't tell, and may overwrite or damage them.
+**The last word**
+- A report doesn't say when an accepted write is overwritten in its own batch. Whoever is later in
+  the order wins, and between equal standings that isn't always the later to arrive.
+- Stale rejections raise a name's standing for the last word too.
+- A script that's sent again after its commit is a new request, and can undo the last word.
+- A knot with no fair order may end differently once it has over 1,000 members.
 
-A copy that's made of hard links, as by `cp -al`, is a database of its own. Changing either one leaves
-the other as it was.
+**Names and keys**
+- Keys are compared byte by byte. Two spellings of an accent, or an invisible U+00AD, U+200C or
+  U+200D, make different records that look alike.
+- A script is refused if a name, a key or a group has an *odd space*, such as a pasted no-break
+  space.
 
-Restore a backup whole, into an empty folder. If there's a report for the batch after the open one,
-the file `head` is out of date, and every command but `init` refuses the database as damaged. A report
-for the open batch itself is what an interrupted commit leaves, and does no harm. So a head that's at
-most one commit behind goes unnoticed, and undoes whatever was done since, unless its log has gone.
+**Files and backups**
+- Use a database from one machine. On a network share, the lock may not keep out other machines.
+- Keep nothing else in its folder. A stranger's file named `log.0` or `log.1` may be deleted.
+- A symbolic link in place of one of the database's files, or of `reports`, is refused. A link to
+  the folder itself is fine.
+- Don't replace the files in the folder while a command runs, since it may overwrite or damage them.
+- Restore a backup whole, into an empty folder. An old copy of the file `head` can go unnoticed if
+  it's at most one commit behind, and then undoes whatever was done since. After that, even an empty
+  `commit` can delete the only log, which holds all the records.
+- Version numbers are used again after a restore, so an earlier read or scan can pass though its
+  records differ. Look them up afresh.
+- A database from an earlier build opens as it is. But a build from before scans may refuse one that
+  this build has used, so give everyone this build.
 
-A database from a build that had no scans opens as it is. Once this build has saved a transaction
-there, that build may refuse it as damaged, so give every director the new one.
+**Size and speed, as measured on one ordinary machine**
+- Each command reads the whole database into memory, which takes up to 2 seconds and 900 MB for two
+  million short records. Other commands wait for a commit.
+- A million transactions with no cycles commit in about 4 seconds, or in 10 to 30 if they're all in
+  knots of 1,000.
+- Where cycles reject much of a batch, the time can be quadratic. 10,000 such transactions take
+  under a second, and 100,000 can take a minute.
+- A batch has no limit on its size, and every cycle is printed whole. If 5,000 transactions each
+  lose to a chain of 5,000, the report is 1.5 GB and needs 3 GB of memory. If a report doesn't fit,
+  stop the `commit`, and `withdraw` some of the batch.
 
 ## What's proved, checked and tested
 
-**Checked on every commit.** A *plan* is a batch's order and the reason for each rejection. The search
-that makes one is only tested, so each plan is checked before anything is saved. It's proved that no
-commit skips the check, and that a plan passes it just when it keeps these rules (src/rules.stet and
+**Checked on every commit.** A *plan* is a batch's order and the reason for each rejection. The
+search that makes one is only tested, so each plan is checked before anything is saved. It's proved
+that no commit skips the check, and that a plan which passes keeps these rules (src/rules.stet and
 src/guarantees.stet):
-- Every accepted transaction's reads are still true at its place in the chosen order.
-- At that place, each group that it scanned holds exactly the records that it held at any earlier time
-  when it had that stamp: none added, changed or gone.
-- A batch with no stale reads or scans and no cycles loses nobody. A cycle may mix reads and scans.
-- No transaction rejected for a cycle could be added back, in any order. Its cycle is real, and the
-  others in it are all accepted. Each has a higher standing, or an equal one and arrived earlier.
-- Each transaction gets one verdict, and one that's rejected as stale did read a stale version or
-  scan with a stale stamp.
+- At its place in the order, every accepted transaction's reads are still true, and each group that
+  it scanned holds exactly the records that it held at any earlier time when it had that stamp.
+- A batch with no stale reads or scans and no cycles loses nobody.
+- No transaction rejected for a cycle could be added back, in any order. Its cycle is real, and each
+  of the others in it is accepted, and has a higher standing or an equal one and arrived earlier.
+- Each transaction gets one verdict, and one that's rejected as stale really is.
 
-It's also proved that any two plans which pass accept the same transactions, so who has the last word
-can't change who is accepted.
+It's also proved that all plans which pass accept the same transactions, so the last word can't
+change who is accepted.
 
 **Proved** (src/database.stet, src/groups.stet, src/report.stet and src/main.stet):
-- The stamp that's worked out for a group is its records' highest version and their number. That
-  `list` prints that stamp and those records is only tested.
-- `submit` only succeeds if each transaction was handed over to be saved, or is in the open batch
-  already with the same priority, reads, scans and writes. A refused script saves nothing. No two in a
-  batch share a name, and the open batch turns a transaction away just when a different one has its
+- `submit` only succeeds if each of its transactions was handed over to be saved, or is in the open
+  batch already. It adds nothing else, a refused script saves nothing, and no two in a batch share a
   name.
-- `submit` saves nothing if an odd space was found, unless it's in the key of a record that exists.
-  Finding them is only tested.
-- A commit leaves each record just as running the accepted transactions in order would, and a
-  submission only adds its script's transactions to the open batch. No other command saves either
-  kind of change.
-- `withdraw` only succeeds if the withdrawal of just those names was handed over to be saved. It's
-  refused, and saves nothing, just when one of them isn't in the open batch. It never plans the batch.
-- A withdrawal leaves none of its names in the open batch, and the rest in their order. It changes no
-  other transaction, no record, no count of rejections, and not the batch's number.
-- A commit adds one to each rejected name's count of past rejections, clears each accepted name's,
-  and leaves the rest alone. A transaction joins a batch with just its name's count.
-- A report gives the whole of its plan (src/wording.stet): each place in the order, each rejection,
-  and each member of each cycle, with a record that it read and the next one writes, or a group that
-  it scanned and a key that the next one writes there. What it says of first-come validation is right
-  too.
-- What `commit` keeps and prints is the report on the very plan that it commits.
-- `commit`, `submit` and `withdraw` don't print their results until saving has finished.
-- A command opens at most one folder, and only changes files through that, never by their paths.
+- `withdraw` takes out just those it names. It's refused, and saves nothing, just when one of them
+  isn't in the open batch.
+- A commit leaves each record just as running the accepted transactions in order would. It adds one
+  to each rejected name's count of rejections, and clears each accepted name's. No other command
+  changes a record or a count.
+- The report that `commit` keeps and prints gives the whole of the plan that it commits, and is
+  right about first-come validation.
+- The stamp that's worked out for a group is its records' highest version and their number.
+- No command prints its result until saving has finished. Each opens at most one folder, and only
+  changes files through that.
 
-These proofs are about commands that don't panic. They start from a script that has been read and a
-database that has been loaded, and stop where a change or a report is handed to src/storage.stet. So
-what each change does is proved, but that the next command finds it done is only tested.
+These proofs are about commands that don't panic, and don't cover restoring a backup. They start
+from a script that has been read and a database that has been loaded, and stop where a change or a
+report is handed to src/storage.stet.
 
-They don't cover restoring a backup, after which version numbers are used again. A read or a scan from
-before the restore can then pass though its records differ, so look them up afresh.
+**Only tested.** The tests show that:
+- The search finds a plan that passes, in the order that NOTES.md gives, and with the right last
+  words. It's compared with a slow model, except for knots of over 1,000, which have tests of their
+  own. If it ever found no plan, `commit` would panic and save nothing.
+- What's confirmed survives, and nothing is half saved, when a kill, a power cut or a disk error is
+  simulated at each file operation.
+- A file that's changed, cut short, missing or swapped for another of the database's is reported,
+  and so is a `head` that's two or more commits old. A report on the same batch number from another
+  copy of the database isn't noticed.
+- Commands that run at once act as if they took turns. Each finishes where it began if its folder is
+  renamed or a link to it is repointed, and a copy that's made of hard links is a database of its
+  own.
+- Scripts are read rightly, odd spaces are found, and receipts, errors, `preview`, `report`, `show`
+  and `list` print what they should.
+- The parts work together. Drawn histories of many batches go through both the commands and a model
+  that shares no code with them (src/model.tests).
 
-**Only tested:**
-- That the search always finds a plan that passes, and that its order is the one in NOTES.md. It's
-  compared with a slow model. If it ever found none, `commit` would panic and save nothing.
-- That the highest standing has the last word, except in a knot where no order gives it that on every
-  record. The check on each commit doesn't look at this. Small knots are compared with all of their
-  orders. Knots of over 1,000 have tests of their own, but no model.
-- That what's confirmed survives, including a withdrawal, and that nothing is half saved, when a kill,
-  a power cut or a disk error is simulated at each file operation. All that's proved here is that
-  making a folder or replacing a file never skips its sync.
-- That a file which is changed, cut short, missing or swapped for another of the database's is
-  reported. A report is known by its checksum and its title, so one on the same batch number from
-  another copy of the database isn't noticed.
-- That a command finishes where it began, when its folder is replaced at each file operation,
-  and that hard-linked copies never change each other.
-- That a head which is two or more commits old is refused, and that commits which overtake a reader
-  aren't taken for one.
-- That commands which run at once act as if they took turns, as a withdrawal and a commit have to, and
-  that readers don't keep a change waiting. All that's proved here is that no lock is shared.
-- Reading scripts and finding their odd spaces, that a script's transactions arrive in its order, the
-  wording of receipts and errors, and what `preview`, `report`, `show` and `list` print.
-- That the parts work together. Drawn histories of many batches, with retries, repeats, withdrawals,
-  deletes, scans, stale reads, long cycles and power cuts, go through the commands and through a model
-  that shares no code with them (src/model.tests). The model reads each printed cycle back, and checks
-  that it's real.
-
-## Size
-
-These timings are from one ordinary machine. Each command reads the whole database into memory, which
-takes up to 2 seconds and 900 MB for two million short records. Other commands wait for a commit.
-
-Planning is close to linear for a batch with no cycles: a million transactions commit in 2 to 4
-seconds, unless they're in knots (see below). Each rejection for a cycle adds at worst a few passes over
-the batch. 100,000 transactions commit in half a second with one such rejection, in 1 to 3 seconds with
-a hundred (test/intruders.sh), and in 7 with a thousand.
-
-So it can be quadratic where cycles reject much of a batch. Batches that were tangled throughout took
-0.3 seconds for 10,000 transactions, and about 50 for 100,000. One transaction is enough for that, if it
-outranks the rest and tens of thousands lose to it. Two transactions of 40,000 records each, in the
-cycles of 40,000 others, took up to 46 seconds.
-
-In planning, a scanned group counts as one record, however many it holds. With a million records, each
-of these commits in under 2 seconds (test/scans.sh): 100,000 transactions scan a group of 100,000
-records while 100,000 others write in it; 100,000 each scan that group and add to it; and 100,000 each
-scan and write in a small group of their own. But a write counts once for each scanned group that holds
-it, so 2,000 who each scan and write one level deeper than the last took 11 seconds.
-
-100,000 transactions with a thousand priorities that all write one record commit in under a second,
-even where reads go against their standings. A hundred knots of 1,000 each, which are the largest that
-get the careful rule in NOTES.md, take under 3 seconds, and a thousand of them ten times as long. One
-knot of 100,000 takes about a second (test/last-word.sh).
-
-A report can be quadratic too, since every rejection's cycle is printed whole. With 5,000 transactions
-that each lose to a chain of 5,000 others, it's 1.5 GB, and takes up to 10 seconds and 3 GB of memory. A
-batch whose report doesn't fit in memory can't be committed until enough is withdrawn from it. Stop
-any `commit` that's still trying, since `withdraw` waits its turn. A withdrawal writes the whole
-database out again, so it's a little slower than a small `submit`: 0.6 seconds against 0.5, for a batch
-of a million.
+`stet prove` checks the proofs, and `stet test --scripts` runs the tests.

@@ -11,13 +11,16 @@ fn indented(text: Str) -> Text {
   text.lines().map(line => if line == "" { "\n" } else { "    {line}\n" }).join("")
 }
 
+fn is_shown(script: [u8]) -> Bool { readme.contains(":\n\n{indented(script.utf8_lossy())}\n") }
+
 test "the README's example prints what it says" with scenarios {
   with_database(() => {
     expect run_command("submit db", input: schedule).exit_code == 0
     _ = output_of("commit db")
+    expect is_shown(changes)
     expect run_command("submit db", input: changes).exit_code == 0
     quoted = indented(output_of("commit db"))
-    expect readme.contains("prints:\n\n{quoted}\n|")
+    expect readme.contains("prints:\n\n{quoted}\nBen goes")
     expect output_of("show db") == """
       cast/mara@1 called at 07:30
       location/diner@2 open until 16:00
@@ -32,6 +35,7 @@ test "the README's example prints what it says" with scenarios {
 test "the README's double booking is prevented as it says" with scenarios {
   with_database(() => {
     expect output_of("list db booking/diner/") == "booking/diner/@0:0\n"
+    expect is_shown(bookings)
     expect run_command("submit db", input: bookings).exit_code == 0
     expect readme.contains("prints:\n\n{indented(output_of("commit db"))}\nNarrower")
   })
